@@ -1,0 +1,30 @@
+// The six ways that a rigid body can move.
+import vectors { Vec3, vec3 }
+
+pub type Axis = surge | sway | heave | roll | pitch | yaw
+
+// A pose, a velocity or an acceleration, in meters, radians and seconds. The directions are an
+// aircraft's: forward, right and down, and then right wing down, nose up and nose right.
+pub data Axes {
+  surge: F64 = 0.0,
+  sway: F64 = 0.0,
+  heave: F64 = 0.0,
+  roll: F64 = 0.0,
+  pitch: F64 = 0.0,
+  yaw: F64 = 0.0,
+}
+
+pub Axes is vector
+
+pub fn Axes.along(self, axis: Axis) -> F64 {
+  match axis {
+    :surge => @surge
+    :sway => @sway
+    :heave => @heave
+    :roll => @roll
+    :pitch => @pitch
+    :yaw => @yaw
+  }
+}
+
+pub fn Axes.linear(self) -> Vec3<F64> { vec3(@surge, @sway, @heave) }

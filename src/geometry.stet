@@ -1,0 +1,42 @@
+// Where the legs are fixed, and how long each has to be for a pose. A pose is measured from center,
+// where the deck is level and every leg is halfway out.
+import arrays
+import vectors { Vec3, vec3 }
+import extra/space { Quat }
+import ./axes { Axes }
+
+pub const leg_count = 6
+pub const center_length = 2.8
+
+const floor_radius = 2.0
+const deck_radius = 1.5
+
+// Each leg's joints, in degrees clockwise from the nose as seen from above.
+const floor_bearings = [10.0, 110.0, 130.0, 230.0, 250.0, 350.0]
+const deck_bearings = [50.0, 70.0, 170.0, 190.0, 290.0, 310.0]
+
+const deck_joints = arrays.map(deck_bearings, bearing => on_circle(deck_radius, bearing, 0.0))
+
+const floor_joints =
+  arrays.map(floor_bearings, bearing => on_circle(floor_radius, bearing, center_height()))
+
+fn on_circle(radius: F64, bearing: F64, depth: F64) -> Vec3<F64> {
+  vec3(radius * bearing.to_radians().cos(), radius * bearing.to_radians().sin(), depth)
+}
+
+fn center_height() -> F64 {
+  span =
+    on_circle(deck_radius, deck_bearings[0], 0.0) - on_circle(floor_radius, floor_bearings[0], 0.0)
+  (center_length * center_length - span.length_squared()).sqrt()
+}
+
+// The rotation that takes a direction in the cabin to the same direction in the room.
+pub fn attitude(pose: Axes) -> Quat<F64> { Quat.from_euler(:zyx, pose.yaw, pose.pitch, pose.roll) }
+
+// In meters.
+pub fn leg_lengths(pose: Axes) -> [F64; leg_count] {
+  turn = attitude(pose)
+  arrays.filled_by(leg => {
+    (pose.linear() + turn.rotate(deck_joints[leg]) - floor_joints[leg]).length()
+  })
+}
