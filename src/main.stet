@@ -3,8 +3,8 @@ import cli
 import net
 import serving
 import tasks
-import ./axes { Axes }
 import ./protocol
+import ./rig
 
 const max_datagram_size = 1024  // A longer one is dropped.
 
@@ -26,7 +26,7 @@ fn serve(socket: net.Socket) {
     match Udp.receive(socket, edit datagram, max_datagram_size) {
       :ok(_, peer) => {
         if protocol.parse(datagram) is some(:status) {
-          _ = Udp.reply(socket, peer, protocol.reply(Axes {}))
+          _ = Udp.reply(socket, peer, protocol.reply(rig.centered))
         }
       }
       :refused | :timed_out | :canceled => {}

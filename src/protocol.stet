@@ -1,6 +1,6 @@
 // The text of requests and replies. Each is one datagram, and README.md describes them.
 import ./axes { Axes, Axis }
-import ./geometry
+import ./rig { Rig, micrometers_per_meter }
 
 pub type Request = status
 
@@ -13,9 +13,9 @@ pub fn parse(datagram: [u8]) -> Request? {
   }
 }
 
-pub fn reply(pose: Axes) -> Text {
-  legs = geometry.leg_lengths(pose).map(decimal).join(",")
-  "ok pose={six_decimals(pose)} legs={legs}\n"
+pub fn reply(rig: Rig) -> Text {
+  legs = rig.legs.map(length => decimal(F64(length) / F64(micrometers_per_meter))).join(",")
+  "ok pose={six_decimals(rig.pose)} legs={legs}\n"
 }
 
 fn six_decimals(values: Axes) -> Text {

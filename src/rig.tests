@@ -1,0 +1,35 @@
+expect legs_for(Axes {}) == centered_legs
+
+test "a move within the limits is made in full" {
+  var rig = Rig {}
+  expect rig.move(Axes { surge: 0.5 }) == 1.0
+  expect rig.pose == Axes { surge: 0.005 }
+}
+
+test "a move that's too fast is slowed on every axis alike" {
+  var rig = Rig {}
+  expect rig.move(Axes { surge: 1.0, heave: -2.0 }) == 0.25
+  expect rig.pose == Axes { surge: 0.0025, heave: -0.005 }
+}
+
+test "the legs stop at their ends, and can come back" {
+  (speed, end) = each((-0.5, max_length), (0.5, min_length))
+  var rig = Rig {}
+  for _ in 0..300 { _ = rig.move(Axes { heave: speed }) }
+  expect rig.legs.all(length => (length - end).abs() <= 1)
+  expect rig.move(Axes { heave: -speed }) == 1.0
+}
+
+test "a velocity that isn't a number moves nothing" {
+  var rig = Rig {}
+  expect rig.move(Axes { roll: each(F64.nan(), F64.infinity()) }) == 0.0
+  expect rig == Rig {}
+}
+
+test "the legs always match the pose" (velocities: List<Axes>) {
+  var rig = Rig {}
+  for velocity in velocities {
+    _ = rig.move(velocity)
+    expect legs_for(rig.pose) == rig.legs
+  }
+}
