@@ -28,3 +28,30 @@ pub fn Axes.along(self, axis: Axis) -> F64 {
 }
 
 pub fn Axes.linear(self) -> Vec3<F64> { vec3(@surge, @sway, @heave) }
+
+pub fn Axes.from(value: fn(Axis) -> F64) -> Axes {
+  Axes {
+    surge: value(:surge),
+    sway: value(:sway),
+    heave: value(:heave),
+    roll: value(:roll),
+    pitch: value(:pitch),
+    yaw: value(:yaw),
+  }
+}
+
+pub fn Axes.of(linear: Vec3<F64>, angular: Vec3<F64>) -> Axes {
+  Axes {
+    surge: linear.x,
+    sway: linear.y,
+    heave: linear.z,
+    roll: angular.x,
+    pitch: angular.y,
+    yaw: angular.z,
+  }
+}
+
+// Whether no axis differs by more than `tolerance`.
+pub fn Axes.is_near(self, other: Axes, tolerance: F64) -> Bool {
+  Axis.all.all(axis => (@along(axis) - other.along(axis)).abs() <= tolerance)
+}

@@ -1,0 +1,32 @@
+import ./rig { tick_seconds }
+
+// Returns the position and the velocity on one axis at each tick of half a minute's creeping.
+fn creep_to_center(axis: Axis, position: F64, speed: F64) -> List<(F64, F64)> {
+  var pose = Axes.from(other => if other == axis { position } else { 0.0 })
+  var velocity = Axes.from(other => if other == axis { speed } else { 0.0 })
+  var path = List<(F64, F64)>()
+  for _ in 0..3000 {
+    velocity += acceleration(pose, velocity, Axes {}) * tick_seconds
+    pose += velocity * tick_seconds
+    path.push((pose.along(axis), velocity.along(axis)))
+  }
+
+  path
+}
+
+test "the deck creeps back without swinging past center, and turns at under 2.5°/s" {
+  axis = each(Axis.all)
+  path = creep_to_center(axis, each(0.001, 0.04, 0.5), 0.0)
+  limit = if axis is :roll | :pitch | :yaw { F64(2.5).to_radians() } else { 0.08 }
+  expect path.all(((position, speed)) => position > -1e-9 and speed.abs() <= limit)
+  expect path[path.size - 1].0 < 1e-9
+}
+
+test "the deck drifts no farther than its stopping distance" {
+  axis = each(Axis.all)
+  start = each(-0.4, -0.02, 0.0, 0.3)
+  speed = each(0.001, 0.05, 0.3)
+  stop = start + stopping_distance(Axes.from(_ => speed)).along(axis)
+  expect creep_to_center(axis, start, speed)
+    .all(((position, _)) => position <= max(stop, 0.0) + 1e-3)
+}
