@@ -29,6 +29,12 @@ pub fn Axes.along(self, axis: Axis) -> F64 {
 
 pub fn Axes.linear(self) -> Vec3<F64> { vec3(@surge, @sway, @heave) }
 
+pub fn Axes.array(self) -> [F64; 6] { [@surge, @sway, @heave, @roll, @pitch, @yaw] }
+
+pub fn Axes.dot(self, other: Axes) -> F64 {
+  @linear().dot(other.linear()) + @roll * other.roll + @pitch * other.pitch + @yaw * other.yaw
+}
+
 pub fn Axes.from(value: fn(Axis) -> F64) -> Axes {
   Axes {
     surge: value(:surge),

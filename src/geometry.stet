@@ -34,9 +34,26 @@ fn center_height() -> F64 {
 pub fn attitude(pose: Axes) -> Quat<F64> { Quat.from_euler(:zyx, pose.yaw, pose.pitch, pose.roll) }
 
 // In meters.
+pub fn leg_length(pose: Axes, leg: Int) -> F64 {
+  require 0 <= leg < leg_count
+
+  (pose.linear() + attitude(pose).rotate(deck_joints[leg]) - floor_joints[leg]).length()
+}
+
 pub fn leg_lengths(pose: Axes) -> [F64; leg_count] {
+  arrays.filled_by(leg => leg_length(pose, leg))
+}
+
+// Returns how fast each leg lengthens as the pose changes along each axis.
+pub fn leverage(pose: Axes) -> [Axes; leg_count] {
   turn = attitude(pose)
+  roll_axis = turn.rotate(vec3(1.0, 0.0, 0.0))
+  pitch_axis = vec3(-pose.yaw.sin(), pose.yaw.cos(), 0.0)
   arrays.filled_by(leg => {
-    (pose.linear() + turn.rotate(deck_joints[leg]) - floor_joints[leg]).length()
+    arm = turn.rotate(deck_joints[leg])
+    span = pose.linear() + arm - floor_joints[leg]
+    direction = span / span.length()
+    moment = arm.cross(direction)
+    Axes.of(direction, vec3(moment.dot(roll_axis), moment.dot(pitch_axis), moment.z))
   })
 }

@@ -1,3 +1,5 @@
+import ./axes { Axis }
+
 fn are_near(lengths: [F64; leg_count], expected: [F64; leg_count]) -> Bool {
   every leg in 0..leg_count { (lengths[leg] - expected[leg]).abs() < 1e-6 }
 }
@@ -20,4 +22,14 @@ test "raising the nose lengthens the front legs and shortens the back ones" {
 test "dropping the right wing shortens the legs on the right" {
   legs = leg_lengths(Axes { roll: 0.1 })
   expect legs[..3].all(length => length < 2.8) and legs[3..].all(length => length > 2.8)
+}
+
+test "leverage says what a nudge does to each leg" {
+  pose = Axes { surge: 0.2, sway: -0.1, heave: 0.1, roll: 0.15, pitch: -0.2, yaw: 0.3 }
+  axis = each(Axis.all)
+  nudged = pose + Axes.from(other => if other == axis { 1e-7 } else { 0.0 })
+  expect are_near(
+    arrays.map(leverage(pose), lever => lever.along(axis)),
+    arrays.filled_by(leg => (leg_lengths(nudged)[leg] - leg_lengths(pose)[leg]) / 1e-7),
+  )
 }

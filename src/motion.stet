@@ -3,6 +3,7 @@ import ./axes { Axes }
 import ./creep
 import ./rig { Rig, is_within_one_tick, tick_seconds }
 import ./sensation
+import ./softening { Outlook }
 import ./washout { Washout }
 
 pub type Motion {
@@ -24,14 +25,34 @@ pub fn Motion.step(edit self, request: Axes?) -> Delivery {
   claim is_within_one_tick(old @rig.legs, @rig.legs)
 
   (pose, before) = (@rig.pose, @velocity)
-  requested = request else Axes {}
-  jolt = if request is none { Axes {} } else { @washout.jolt(requested, pose) }
-  tilt = @washout.tilt(requested)
-  @washout.record(requested)
+  (velocity, softened) = @plan(request)
+  @washout.record(request else Axes {})
+  kept = @rig.move(velocity)
+  @velocity = velocity * kept
+  Delivery {
+    error: (request else Axes {}) - sensation.felt(pose, before, @velocity),
+    scale: softened * kept,
+  }
+}
 
-  acceleration = creep.acceleration(pose, before, tilt) + sensation.acceleration_for(pose, jolt)
-  velocity = before + acceleration * tick_seconds
-  scale = @rig.move(velocity)
-  @velocity = velocity * scale
-  Delivery { error: requested - sensation.felt(pose, before, @velocity), scale }
+// Returns the velocity for the next tick, and the share of the jolt that's in it.
+fn Motion.plan(self, request: Axes?) -> (Axes, F64) {
+  returning = @creeping_toward(Axes {})
+  requested = request else return (returning, 1.0)
+
+  // The tilt's room is measured as if the deck were already braking. Otherwise a tilt and a jolt
+  // could each claim what the other had booked, and push the deck out a little more at every tick.
+  outlook = Outlook(@rig.pose)
+  full_tilt = @washout.tilt(requested)
+  tilt = full_tilt * outlook.tilt_share(returning, full_tilt)
+  creeping = @creeping_toward(tilt)
+
+  jolt = @washout.jolt(requested, @rig.pose)
+  kick = sensation.acceleration_for(@rig.pose, jolt) * tick_seconds
+  share = outlook.jolt_share(creeping, tilt, kick)
+  (creeping + kick * share, share)
+}
+
+fn Motion.creeping_toward(self, goal: Axes) -> Axes {
+  @velocity + creep.acceleration(@rig.pose, @velocity, goal) * tick_seconds
 }

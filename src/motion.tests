@@ -1,3 +1,4 @@
+import random
 import ./axes { Axis }
 
 const second = 100  // ticks
@@ -90,5 +91,81 @@ test "the end of a push is a jolt, unless the requests just stop" {
   _ = motion.hold(Axes { surge: 1.0 }, 20 * second)
   var cut = copy motion
   expect cut.step(Axes {}).error.surge.abs() < 1e-4
+  motion.expect_unnoticed_return()
+}
+
+test "a jolt that's too strong is scaled alike on every axis" {
+  request = Axes { surge: 30.0, sway: -12.0, heave: 20.0, roll: 3.0, pitch: -6.0, yaw: 9.0 }
+  var motion = at_rest
+  Delivery { error, scale } = motion.step(request)
+  expect 0.1 < scale < 0.5
+  expect (request - error).is_near(request * scale, 0.01)
+}
+
+test "a push that's too strong gets the steepest tilt, in its own direction" {
+  request = Axes { surge: -8.0, sway: 6.0 }
+  var motion = at_rest
+  felt = request - motion.hold(request, 30 * second).error
+  expect felt.surge.is_near(-0.8 * 2.538, 0.001) and felt.sway.is_near(0.6 * 2.538, 0.001)
+}
+
+test "a hard jolt leaves room for the tilt that follows it" {
+  request = only(each(Axis.surge, :sway), each(6.0, -6.0))
+  var motion = at_rest
+  _ = motion.hold(request, 8 * second)
+  expect sensation.at_rest(motion.rig.pose).linear().xy().length() > 2.4
+}
+
+test "a jolt fades out as it uses up the legs' travel" {
+  request = Axes { heave: each(4.0, -4.0) }
+  var motion = at_rest
+  scales = List.filled_by(30, _ => motion.step(request).scale)
+  expect scales[..5].all(scale => scale == 1.0) and scales[29] < 0.2
+  expect every tick in 1..30 { 0.0 <= scales[tick - 1] - scales[tick] < 0.25 }
+}
+
+test "near the legs' ends, a jolt is softened only if it leads farther out" {
+  var motion = at_rest
+  for tick in 0..5 * second { _ = motion.step(Axes { heave: -0.02 * F64(tick) }) }
+  expect motion.rig.legs.all(length => length > 3_300_000)
+
+  var outward = copy motion
+  expect outward.step(Axes { heave: -12.0 }).scale < 0.2
+  expect motion.step(Axes { heave: -7.0 }).scale == 1.0
+}
+
+// Fails if the rig had to cut the tick short, which the pilot would feel as a bump.
+fn Motion.step_without_bump(edit self, request: Axes?) {
+  (planned, _) = @plan(request)
+  _ = @step(request)
+  expect @velocity == planned
+}
+
+// Flies steps, ramps, shaking and gaps, from the gentle to the absurd, on a few axes at a time.
+fn Motion.fly_wildly(edit self, seed: Int) {
+  var rng = random.new(seed)
+  for _ in 0..1 + rng.below(12) {
+    size = F64(10).pow(rng.float() * 4.0 - 1.0)
+    peak = Axes.from(_ => if rng.below(2) == 0 { 0.0 } else { size * (rng.float() * 2.0 - 1.0) })
+    (shape, pace, ticks) = (rng.below(4), rng.float().powi(3), 1 + rng.below(6 * second))
+    for tick in 0..ticks {
+      @step_without_bump(match shape {
+        0 => peak
+        1 => peak * (F64(tick) / F64(ticks))
+        2 => peak * (pace * F64(tick)).sin()
+        else => none
+      })
+    }
+  }
+}
+
+test "no flight takes a leg to its limits, and every flight is followed by an unnoticed return" {
+  set_time_limit(120s)
+  var motion = at_rest
+
+  // Each of the large seeds ran a leg into its end under a less careful way of looking ahead.
+  motion.fly_wildly(
+    each(List.filled_by(30, seed => seed) + [268, 405, 432, 536, 539, 5067, 32_165])
+  )
   motion.expect_unnoticed_return()
 }

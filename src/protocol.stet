@@ -1,6 +1,6 @@
 // The text of requests and replies. Each is one datagram, and README.md describes them.
 import ./axes { Axes, Axis }
-import ./rig { Rig, micrometers_per_meter }
+import ./rig { Rig, meters }
 
 pub type Request = status
 
@@ -14,7 +14,7 @@ pub fn parse(datagram: [u8]) -> Request? {
 }
 
 pub fn reply(rig: Rig) -> Text {
-  legs = rig.legs.map(length => decimal(F64(length) / F64(micrometers_per_meter))).join(",")
+  legs = rig.legs.map(length => decimal(meters(length))).join(",")
   "ok pose={six_decimals(rig.pose)} legs={legs}\n"
 }
 

@@ -7,10 +7,12 @@ pub const tick_time = 10ms
 pub const tick_seconds = tick_time.float_seconds()
 
 // Lengths are whole micrometers here, so that the limits are exact.
-pub const micrometers_per_meter = 1_000_000
+const micrometers_per_meter = 1_000_000
 pub const min_length = 2_200_000
 pub const max_length = 3_400_000
 pub const max_change_per_tick = 6_000  // 0.6 m/s
+
+pub fn meters(micrometers: Int) -> F64 { F64(micrometers) / F64(micrometers_per_meter) }
 
 pub type Legs = [Int; leg_count]
 
@@ -34,8 +36,8 @@ fn legs_for(pose: Axes) -> Legs? {
   }
 
   var legs = centered_legs
-  for leg, meters in geometry.leg_lengths(pose) {
-    legs[leg] = try (meters * F64(micrometers_per_meter)).round().to_int(min_length, max_length)
+  for leg, length in geometry.leg_lengths(pose) {
+    legs[leg] = try (length * F64(micrometers_per_meter)).round().to_int(min_length, max_length)
   }
 
   legs
