@@ -20,6 +20,11 @@ pub data Delivery {
   scale: F64 = 1.0,       // the share of the jolt that the legs had room for
 }
 
+// Whether the deck is at center to the micrometer, and isn't just passing through.
+pub fn Motion.is_at_rest(self) -> Bool {
+  @rig.legs == rig.centered_legs and @velocity.is_near(Axes {}, 1e-5)
+}
+
 // With no request, the deck only creeps toward center.
 pub fn Motion.step(edit self, request: Axes?) -> Delivery {
   claim is_within_one_tick(old @rig.legs, @rig.legs)

@@ -1,0 +1,84 @@
+// Decides when the platform may move: not with the bridge attached, and not on a stale cue.
+import ./axes { Axes }
+import ./motion { Delivery, Motion }
+import ./rig { centered_legs, is_within_one_tick }
+
+const cue_lifetime = 25  // ticks
+
+pub type State =
+  | boarding  // at rest, with the bridge attached
+  | parked    // at rest, and free to move
+  | cueing(request: Axes, ticks_left: Int)
+  | settling  // creeping back to center, since the cues have stopped
+
+pub type Command = cue(Axes) | attach | detach
+
+pub type Refusal = bridge_attached | still_moving
+
+pub type Platform {
+  pub readonly state: State = :boarding,
+  pub readonly motion: Motion = motion.at_rest,
+  pub readonly delivery: Delivery = Delivery {},  // of the latest tick
+}
+  // With the bridge attached, every leg is at its center length.
+  claim if @state is :boarding | :parked { @motion.rig.legs == centered_legs }
+  // A cue is never held for more than a quarter of a second.
+  claim if @state is :cueing(_, ticks_left) { 1 <= ticks_left <= 25 }
+
+// It starts with the bridge attached, so that nothing moves until someone says that it's safe.
+pub fn Platform.new() -> Platform { Platform {} }
+
+// Returns the reason if the command is refused.
+pub fn Platform.obey(edit self, command: Command) -> Refusal? {
+  claim if result is not none { identical(self, old self) }
+  claim @motion.rig.legs == old @motion.rig.legs
+
+  // A cue is refused just when the bridge is attached, and only `detach` takes the bridge away.
+  claim if command is :cue(_) { (result is not none) == (old @state is :boarding) }
+  claim if old @state is :boarding { (@state is :boarding) == (command is not :detach) }
+  claim if command is :attach { (result is none) == (@state is :boarding) }
+  claim if command is :attach and old @state is :parked { result is none }
+
+  match command {
+    :cue(request) => {
+      if @state is :boarding { return :bridge_attached }
+      @state = :cueing(request, cue_lifetime)
+    }
+    :attach => {
+      if not @is_still() { return :still_moving }
+      self = Platform { state: :boarding }
+    }
+    :detach => if @state is :boarding { @state = :parked }
+  }
+
+  none
+}
+
+// A stream of zeros counts as still, but a cue that's about to move the deck doesn't.
+fn Platform.is_still(self) -> Bool {
+  match @state {
+    :boarding | :parked => true
+    :cueing(request, _) => request == Axes {} and @motion.is_at_rest()
+    :settling => @motion.is_at_rest()
+  }
+}
+
+pub fn Platform.tick(edit self) {
+  claim is_within_one_tick(old @motion.rig.legs, @motion.rig.legs)
+  claim if old @state is :boarding | :parked { identical(self, old self) }
+
+  // Every tick brings a cue nearer to its end, and only a command starts another.
+  claim if @state is :cueing(_, after) { old @state is :cueing(_, before) and after < before }
+
+  match @state {
+    :boarding | :parked => {}
+    :cueing(request, ticks_left) => {
+      @delivery = @motion.step(request)
+      @state = if ticks_left > 1 { :cueing(request, ticks_left - 1) } else { :settling }
+    }
+    :settling => {
+      @delivery = @motion.step(none)
+      if @motion.is_at_rest() { self = Platform { state: :parked } }
+    }
+  }
+}
