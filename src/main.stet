@@ -4,7 +4,7 @@ import net
 import serving
 import tasks
 import ./protocol
-import ./rig
+import ./station { Station }
 
 const max_datagram_size = 1024  // A longer one is dropped.
 
@@ -26,7 +26,7 @@ fn serve(socket: net.Socket) {
     match Udp.receive(socket, edit datagram, max_datagram_size) {
       :ok(_, peer) => {
         if protocol.parse(datagram) is some(:status) {
-          _ = Udp.reply(socket, peer, protocol.reply(rig.centered))
+          _ = Udp.reply(socket, peer, protocol.reply(Station().platform.motion.rig))
         }
       }
       :refused | :timed_out | :canceled => {}

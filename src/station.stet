@@ -1,0 +1,59 @@
+// All of the server's state. It decides whose packets reach the platform.
+import addr { Endpoint }
+import ./platform { Command, Platform }
+import ./rig { is_within_one_tick }
+import ./senders { Senders, Sequence }
+
+pub type Station {
+  pub readonly ticks: Size = 0,
+  pub readonly platform: Platform = Platform(),
+  pub readonly senders: Senders = Senders(),
+  streamer: Endpoint? = none,  // who sent the latest cue that was accepted
+}
+
+pub fn Station.new() -> Station { Station {} }
+
+pub type Refusal = unsafe(platform.Refusal) | busy | too_many_senders
+
+pub type Verdict = accepted | refused(Refusal) | ignored
+
+pub fn Station.receive(
+  edit self,
+  sender: Endpoint,
+  sequence: Sequence,
+  command: Command,
+) -> Verdict {
+  // A late or duplicate packet is ignored and changes nothing, and no other packet is ignored.
+  claim (result is :ignored) == (sequence <= (old @senders).last_sequence(sender))
+  claim if result is :ignored { identical(self, old self) }
+  claim if result is :accepted { @senders.last_sequence(sender) == sequence }
+  claim if result is not :accepted { identical(@platform, old @platform) }
+
+  // Legs only move at a tick, so sending faster can't make them faster.
+  claim @platform.motion.rig.legs == old @platform.motion.rig.legs
+  claim if old @platform.state is :boarding and command is not :detach {
+    @platform.state is :boarding
+  }
+
+  match @senders.admit(sender, sequence, @ticks) {
+    :fresh => {}
+    :stale => return :ignored
+    :no_room => return :refused(:too_many_senders)
+  }
+
+  // Two streams at once would shake the cabin between them.
+  is_cue = command is :cue(_)
+  if is_cue and @platform.state is :cueing(_, _) and @streamer != sender { return :refused(:busy) }
+  if @platform.obey(command) is some(reason) { return :refused(:unsafe(reason)) }
+  if is_cue { @streamer = sender }
+  :accepted
+}
+
+pub fn Station.tick(edit self) {
+  claim is_within_one_tick(old @platform.motion.rig.legs, @platform.motion.rig.legs)
+  claim if old @platform.state is :boarding { identical(@platform, old @platform) }
+  claim identical(@senders, old @senders)
+
+  @platform.tick()
+  @ticks += 1
+}

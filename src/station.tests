@@ -1,0 +1,61 @@
+import ./axes { Axes }
+
+const ann = Endpoint { address: :v4(1), port: 5000 }
+const bob = Endpoint { address: :v4(1), port: 5001 }
+const push: Command = :cue(Axes { surge: 1.0 })
+
+test "a late copy of `detach` doesn't take the bridge away from those who are boarding" {
+  var station = Station()
+  expect station.receive(ann, 1, :detach) == :accepted
+  expect station.receive(bob, 1, :attach) == :accepted
+  expect station.receive(ann, 1, :detach) == :ignored
+  expect station.platform.state is :boarding
+}
+
+test "a copy of a refused cue isn't played later" {
+  var station = Station()
+  expect station.receive(ann, 1, push) == :refused(:unsafe(:bridge_attached))
+  expect station.receive(bob, 1, :detach) == :accepted
+  expect station.receive(ann, 1, push) == :ignored
+}
+
+test "a second stream is refused until the first falls silent, whose duplicates don't prolong it" {
+  var station = Station()
+  _ = station.receive(ann, 1, :detach)
+  expect station.receive(ann, 2, push) == :accepted
+  for sequence in 1..=25 {
+    expect station.receive(bob, sequence, push) == :refused(:busy)
+    expect station.receive(ann, 2, push) == :ignored
+    station.tick()
+  }
+
+  expect station.receive(bob, 26, push) == :accepted
+  expect station.receive(ann, 3, push) == :refused(:busy)
+}
+
+type Number = Int where 1 <= it <= 8
+type Action = attach | detach | cue(surge: i8, yaw: i8) | wait(u8)
+
+fn Station.play(edit self, sender: Endpoint, number: Number, action: Action) {
+  match action {
+    :attach => _ = @receive(sender, number, :attach)
+    :detach => _ = @receive(sender, number, :detach)
+    :cue(surge, yaw) =>
+      _ = @receive(sender, number, :cue(Axes { surge: F64(surge), yaw: F64(yaw) }))
+    :wait(ticks) => for _ in 0..ticks % 32 { @tick() }
+  }
+}
+
+test "replaying every earlier packet changes nothing" (steps: List<(Bool, Number, Action)>) {
+  var plain = Station(), echoing = Station()
+  for at, (is_ann, number, action) in steps {
+    plain.play(if is_ann { ann } else { bob }, number, action)
+    echoing.play(if is_ann { ann } else { bob }, number, action)
+    for (was_ann, old_number, old_action) in steps[..at + 1] {
+      if old_action is :wait(_) { continue }
+      echoing.play(if was_ann { ann } else { bob }, old_number, old_action)
+    }
+  }
+
+  expect echoing.platform == plain.platform
+}
