@@ -4,6 +4,8 @@ import net
 import serving
 import tasks
 import ./protocol
+import ./rig { tick_time }
+import ./senders { Sequence }
 import ./station { Station }
 
 const max_datagram_size = 1024  // A longer one is dropped.
@@ -19,21 +21,59 @@ SocketFailed is Shown {
   fn text(self) -> LogLine { "the socket failed" }
 }
 
-// Runs until it's canceled.
-fn serve(socket: net.Socket) {
+type Server {
+  socket: net.Socket,
+  station: Station = Station(),
+  // A cue is answered after the next tick, so that its reply can say what came of it.
+  unanswered: List<(net.Peer, Sequence)> = [],
+}
+
+// Runs until it's canceled. One task does everything, so a tick never sees half of a command.
+fn Server.run(edit self) {
+  var next_tick = Clock.monotonic() + tick_time
   while not tasks.is_canceled() {
-    var datagram = List<u8>()
-    match Udp.receive(socket, edit datagram, max_datagram_size) {
-      :ok(_, peer) => {
-        if protocol.parse(datagram) is some(:status) {
-          _ = Udp.reply(socket, peer, protocol.reply(Station().platform.motion.rig))
-        }
-      }
-      :refused | :timed_out | :canceled => {}
-      :closed | :malformed => fail SocketFailed {}
+    wait = next_tick - Clock.monotonic()
+    if wait > 0s {
+      @receive(wait)
+    } else {
+      @tick()
+      next_tick += tick_time  // Ticks that are overdue are made up, and never stretched.
     }
   }
 }
+
+fn Server.tick(edit self) {
+  @station.tick()
+  for (peer, sequence) in @unanswered { @send(peer, protocol.ok(sequence, @station)) }
+  @unanswered.clear()
+}
+
+fn Server.receive(edit self, wait: Duration) {
+  var datagram = List<u8>()
+  match tasks.limit_waits(wait, () => Udp.receive(@socket, edit datagram, max_datagram_size)) {
+    :ok(_, peer) => @handle(peer, datagram)
+    :refused | :timed_out | :canceled => {}
+    :closed | :malformed => fail SocketFailed {}
+  }
+}
+
+fn Server.handle(edit self, peer: net.Peer, datagram: [u8]) {
+  sender = peer.endpoint() else panic("a UDP datagram has a sender")
+  request = protocol.parse(datagram) catch mistake { return @send(peer, protocol.invalid(mistake)) }
+  match request {
+    none => {}
+    some(:status) => @send(peer, protocol.ok(@station.senders.last_sequence(sender), @station))
+    some(:numbered(sequence, command)) => match @station.receive(sender, sequence, command) {
+      :accepted if command is :cue(_) => @unanswered.push((peer, sequence))
+      :accepted => @send(peer, protocol.ok(sequence, @station))
+      :refused(refusal) => @send(peer, protocol.refused(sequence, refusal, @station))
+      :ignored => {}
+    }
+  }
+}
+
+// A reply that can't be sent is like any other that's lost.
+fn Server.send(self, peer: net.Peer, reply: Str) { _ = Udp.reply(@socket, peer, reply) }
 
 // The exit code is 2 for a bad option, and 1 for any other failure.
 fn main() {
@@ -42,5 +82,6 @@ fn main() {
   socket = net.listen_udp(address.host, address.port)
   port = LocalPort.of_socket(socket) else fail SocketFailed {}
   Console.line("listening on {address.line_with_port(port)}")
-  tasks.cancel_when(() => serve(socket), () => { _ = Signal.wait_for_term() })
+  var server = Server { socket }
+  tasks.cancel_when(() => server.run(), () => { _ = Signal.wait_for_term() })
 }

@@ -1,5 +1,6 @@
 // These tests run the real main on a simulated network and clock.
-import server/scenarios { checkpoint, send_sigterm, udp_connect_to, write_bytes }
+import tasks
+import server/scenarios { checkpoint, send_sigterm, udp_connect_to, wait, write_bytes }
 
 with scenarios
 
@@ -18,15 +19,85 @@ fn send(client: Str, datagram: [u8]) -> Text {
 const zeros = "0.000000,0.000000,0.000000,0.000000,0.000000,0.000000"
 const centered = "2.800000,2.800000,2.800000,2.800000,2.800000,2.800000"
 
-test "the platform starts at center" {
+fn field(reply: Str, name: Str) -> Text {
+  (_, rest) = reply.cut_text(" {name}=")
+  (rest else panic("the reply has no {name}")).trim().cut(' ').0
+}
+
+test "the platform starts at center, and refuses motion until the bridge is detached" {
   with_server(() => {
-    expect send("sim", "status\n") == "ok pose={zeros} legs={centered}\n"
+    reply = send("sim", "cue 1 2 0 0 0 0 0\n")
+    rest = "state=boarding pose={zeros} legs={centered} error={zeros} scale=1.000000"
+    expect reply == "refused 1 reason=bridge_attached tick={field(reply, "tick")} {rest}\n"
+    expect send("sim", "status").ends_with("{rest}\n")
+
+    detached = send("sim", "detach 2")
+    expect detached.starts_with("ok 2 tick=") and field(detached, "state") == "parked"
+  })
+}
+
+test "a cue's reply says what came of that cue" {
+  with_server(() => {
+    _ = send("sim", "detach 1")
+
+    // The legs have room for only part of this, and the rest is the error.
+    reply = send("sim", "cue 2 0 0 -20 0 0 0")
+    scale = field(reply, "scale").to_float() else panic("no scale")
+    expect reply.starts_with("ok 2 tick=") and field(reply, "state") == "cueing" and scale < 1.0
+    height = (20.0 * scale * 0.01 * 0.01).to_fixed(6)
+    expect field(reply, "pose") == "0.000000,0.000000,-{height},0.000000,0.000000,0.000000"
+    error = field(reply, "error").split(',').list()[2].to_float() else panic("no error")
+    expect error.is_near(-20.0 * (1.0 - scale), 1e-4)
+  })
+}
+
+test "silence settles the platform, and then the bridge can attach" {
+  with_server(() => {
+    _ = send("sim", "detach 1")
+    _ = send("sim", "cue 2 1 -1 2 0.1 0.2 0.3")
+    wait(1s)
+    reply = send("sim", "attach 3")
+    expect reply.starts_with("refused 3 reason=still_moving ")
+    expect field(reply, "state") == "settling"
+
+    wait(20s)
+    attached = send("sim", "attach 4")
+    expect field(attached, "state") == "boarding" and field(attached, "legs") == centered
+  })
+}
+
+test "a late or duplicate packet gets no reply, and status says where the numbers have got to" {
+  with_server(() => {
+    expect send("sim", "status").starts_with("ok 0 ")
+    _ = send("sim", "detach 7")
+    expect send("sim", "detach 7") == "" and send("sim", "cue 6 1 0 0 0 0 0") == ""
+    reply = send("sim", "status")
+    expect reply.starts_with("ok 7 ") and field(reply, "state") == "parked"
+  })
+}
+
+test "a request with a mistake is told so, and doesn't use up its number" {
+  with_server(() => {
+    expect send("sim", "cue 1 nan 0 0 0 0 0").starts_with("invalid an acceleration ")
+    expect send("sim", "detach 1").starts_with("ok 1 ")
+  })
+}
+
+test "of two streams and an operator who all act at once, just one has its way" {
+  with_server(() => {
+    _ = send("sim", "detach 1")
+    requests = ["cue 1 1 0 0 0 0 0", "cue 1 -1 0 0 0 0 0", "attach 1"]
+    for i in 0..3 { udp_connect_to("client-{i}", 8090) }
+    replies = simulate(only: [], () => tasks.map_index(3, i => send("client-{i}", requests[i])))
+    expect replies.count(reply => reply.starts_with("ok 1 ")) == 1
+    expect replies.count(reply => reply.starts_with("refused 1 ")) == 2
   })
 }
 
 test "a datagram that isn't a request gets no reply" {
   with_server(() => {
     expect send("sim", send("sim", "status")) == ""
+    expect send("sim", send("sim", "cue")) == ""
     expect send("sim", [0, 1, 0xff]) == ""
     expect send("sim", "status{" ".repeat(max_datagram_size)}") == ""
     expect send("sim", "status").starts_with("ok ")
