@@ -1,0 +1,137 @@
+#!/usr/bin/env python3
+"""Flies the built server in real time, through a flood and a stall, and checks its replies against
+README.md's numbers with arithmetic of its own."""
+import itertools
+import os
+import random
+import signal
+import socket
+import subprocess
+import time
+from math import cos, dist, radians, sin, sqrt
+
+PORT = int(os.environ["PORT"])
+HEIGHT = sqrt(2.8**2 - (2.0**2 + 1.5**2 - 2 * 2.0 * 1.5 * cos(radians(40))))
+G = 9.80665
+TICK = 0.01
+numbers = itertools.count(1)
+seen = {}  # by tick
+
+
+def connect():
+    link = socket.socket(socket.AF_INET, socket.SOCK_DGRAM)
+    link.connect(("127.0.0.1", PORT))
+    link.settimeout(10)
+    return link
+
+
+def ask(link, request):
+    link.send(request.encode())
+    verdict, _, *fields = link.recv(1024).decode().split()
+    reply = dict(field.split("=") for field in fields) | {"verdict": verdict}
+    for key in "pose", "legs", "error":
+        reply[key] = [float(number) for number in reply[key].split(",")]
+    seen.setdefault(int(reply["tick"]), reply)
+    return reply
+
+
+def rotation(roll, pitch, yaw):
+    sr, cr, sp, cp, sy, cy = sin(roll), cos(roll), sin(pitch), cos(pitch), sin(yaw), cos(yaw)
+    return [
+        [cp * cy, sr * sp * cy - cr * sy, cr * sp * cy + sr * sy],
+        [cp * sy, sr * sp * sy + cr * cy, cr * sp * sy - sr * cy],
+        [-sp, sr * cp, cr * cp],
+    ]
+
+
+def leg_lengths(pose):
+    for floor, deck in (10, 50), (110, 70), (130, 170), (230, 190), (250, 290), (350, 310):
+        x, y = 1.5 * cos(radians(deck)), 1.5 * sin(radians(deck))
+        top = [at + row[0] * x + row[1] * y for at, row in zip(pose, rotation(*pose[3:]))]
+        yield dist(top, (2.0 * cos(radians(floor)), 2.0 * sin(radians(floor)), HEIGHT))
+
+
+def felt(earlier, middle, later):
+    """What an accelerometer on the deck would read, less 1 g, given three poses a tick apart."""
+    push = [(earlier[i] - 2 * middle[i] + later[i]) / TICK**2 for i in range(3)]
+    push[2] -= G
+    turn = rotation(*middle[3:])
+    return [sum(turn[i][axis] * push[i] for i in range(3)) + (0, 0, G)[axis] for axis in range(3)]
+
+
+def fly(link):
+    rng = random.Random(1)
+    for size in 1, 10_000, 3, 30, 0, 300, 2, 10:
+        cue = [round(rng.uniform(-size, size), 3) for _ in range(6)]
+        for _ in range(50):
+            reply = ask(link, f"cue {next(numbers)} " + " ".join(map(str, cue)))
+            assert reply["verdict"] == "ok", reply
+            reply["cue"] = cue
+
+
+def flood(seconds, requests):
+    link, end = connect(), time.monotonic() + seconds
+    while time.monotonic() < end:
+        link.send(next(requests))
+
+
+def ask_past_flood(request):
+    """A request may be dropped while the flood still fills the server's buffer."""
+    for _ in range(20):
+        link = connect()
+        link.settimeout(0.5)
+        try:
+            return ask(link, request)
+        except TimeoutError:
+            pass
+    raise AssertionError("the server stopped answering")
+
+
+def check_replies():
+    for reply in seen.values():
+        assert all(2.2 <= leg <= 3.4 for leg in reply["legs"]), reply
+        assert dist(reply["legs"], list(leg_lengths(reply["pose"]))) < 1e-5, reply
+
+    for before, after in itertools.pairwise(sorted(seen)):
+        for a, b in zip(seen[before]["legs"], seen[after]["legs"]):
+            assert abs(b - a) <= 0.6 * (after - before) * TICK + 1e-9, (seen[before], seen[after])
+
+    # Poses are rounded to a micrometer, which can put each axis off by 0.02 m/s².
+    ticks = [tick for tick in seen if "cue" in seen[tick] and {tick - 1, tick - 2} <= seen.keys()]
+    assert ticks
+    for tick in ticks:
+        reply = seen[tick]
+        reported = [asked - missing for asked, missing in zip(reply["cue"][:3], reply["error"])]
+        assert dist(reported, felt(*(seen[tick - i]["pose"] for i in (2, 1, 0)))) < 0.04, reply
+
+
+command = [os.environ["PROGRAM"], "--listen", f"127.0.0.1:{PORT}"]
+server = subprocess.Popen(command, stdout=subprocess.PIPE)
+try:
+    assert server.stdout.readline() == f"listening on 127.0.0.1:{PORT}\n".encode()
+    link = connect()
+    first, started = ask(link, f"cue {next(numbers)} 1 0 0 0 0 0"), time.monotonic()
+    assert first["reason"] == "bridge_attached"
+    ask(link, f"detach {next(numbers)}")
+    fly(link)
+
+    flood(1, (f"cue {n} 10000 -10000 {n % 200 - 100} 0 0 0".encode() for n in itertools.count(1)))
+    flood(0.5, itertools.cycle([b"\xff" * 1024, b"cue " * 16_000, b""]))
+    ask_past_flood("status")
+    server.send_signal(signal.SIGSTOP)
+    time.sleep(1)
+    server.send_signal(signal.SIGCONT)
+
+    while (last := ask(link, "status"))["state"] != "parked":
+        assert int(last["tick"]) < 6000, "the platform didn't settle"
+        time.sleep(0.05)
+
+    drift = (int(last["tick"]) - int(first["tick"])) * TICK - (time.monotonic() - started)
+    assert abs(drift) < 0.5, f"the platform's time is off by {drift} s"
+    assert ask(link, f"attach {next(numbers)}")["legs"] == [2.8] * 6
+    check_replies()
+
+    server.terminate()
+    assert server.wait(10) == 0
+finally:
+    server.kill()
