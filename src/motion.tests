@@ -60,6 +60,17 @@ test "a sustained push is given by tilting, from center" {
   expect sensation.at_rest(motion.rig.pose).is_near(request - error, 1e-4)
 }
 
+test "the pilot doesn't notice the tilt begin, even when the push reverses" {
+  var motion = at_rest
+  push = each(Axes { surge: 9.0 }, Axes { sway: 0.5 }, Axes { surge: -2.0, sway: 2.0 })
+  for tick in 0..12 * second {
+    before = motion.rig.pose
+    _ = motion.step(if tick < 4 * second { push } else { -push })
+    rate = (motion.rig.pose - before) / tick_seconds
+    expect max(rate.roll.abs(), rate.pitch.abs()).to_degrees() < 2.5 and rate.yaw == 0.0
+  }
+}
+
 test "a sustained heave can't be given, and the error says so" {
   var motion = at_rest
   expect motion.hold(Axes { heave: -1.0 }, 20 * second).error.is_near(Axes { heave: -1.0 }, 1e-4)
