@@ -1,13 +1,14 @@
 // Where the legs are fixed, and how long each has to be for a pose. A pose is measured from center,
 // where the deck is level and every leg is halfway out.
-import arrays
 import vectors { Vec3, vec3 }
 import extra/space { Quat }
 import ./axes { Axes }
 
 pub const leg_count = 6
-pub const center_length = 2.8
 
+pub type Leg = Int where 0 <= it < leg_count
+
+const center_length = 2.8
 const floor_radius = 2.0
 const deck_radius = 1.5
 
@@ -15,10 +16,13 @@ const deck_radius = 1.5
 const floor_bearings = [10.0, 110.0, 130.0, 230.0, 250.0, 350.0]
 const deck_bearings = [50.0, 70.0, 170.0, 190.0, 290.0, 310.0]
 
-const deck_joints = arrays.map(deck_bearings, bearing => on_circle(deck_radius, bearing, 0.0))
+const deck_joints = per_leg(leg => on_circle(deck_radius, deck_bearings[leg], 0.0))
 
-const floor_joints =
-  arrays.map(floor_bearings, bearing => on_circle(floor_radius, bearing, center_height()))
+const floor_joints = per_leg(leg => on_circle(floor_radius, floor_bearings[leg], center_height()))
+
+pub fn per_leg<T>(value: fn(Leg) -> T) -> [T; leg_count] {
+  [value(0), value(1), value(2), value(3), value(4), value(5)]
+}
 
 fn on_circle(radius: F64, bearing: F64, depth: F64) -> Vec3<F64> {
   vec3(radius * bearing.to_radians().cos(), radius * bearing.to_radians().sin(), depth)
@@ -34,22 +38,18 @@ fn center_height() -> F64 {
 pub fn attitude(pose: Axes) -> Quat<F64> { Quat.from_euler(:zyx, pose.yaw, pose.pitch, pose.roll) }
 
 // In meters.
-pub fn leg_length(pose: Axes, leg: Int) -> F64 {
-  require 0 <= leg < leg_count
-
+pub fn leg_length(pose: Axes, leg: Leg) -> F64 {
   (pose.linear() + attitude(pose).rotate(deck_joints[leg]) - floor_joints[leg]).length()
 }
 
-pub fn leg_lengths(pose: Axes) -> [F64; leg_count] {
-  arrays.filled_by(leg => leg_length(pose, leg))
-}
+pub fn leg_lengths(pose: Axes) -> [F64; leg_count] { per_leg(leg => leg_length(pose, leg)) }
 
 // Returns how fast each leg lengthens as the pose changes along each axis.
 pub fn leverage(pose: Axes) -> [Axes; leg_count] {
   turn = attitude(pose)
   roll_axis = turn.rotate(vec3(1.0, 0.0, 0.0))
   pitch_axis = vec3(-pose.yaw.sin(), pose.yaw.cos(), 0.0)
-  arrays.filled_by(leg => {
+  per_leg(leg => {
     arm = turn.rotate(deck_joints[leg])
     span = pose.linear() + arm - floor_joints[leg]
     direction = span / span.length()

@@ -29,7 +29,7 @@ test "leverage says what a nudge does to each leg" {
   axis = each(Axis.all)
   nudged = pose + Axes.from(other => if other == axis { 1e-7 } else { 0.0 })
   expect are_near(
-    arrays.map(leverage(pose), lever => lever.along(axis)),
-    arrays.filled_by(leg => (leg_lengths(nudged)[leg] - leg_lengths(pose)[leg]) / 1e-7),
+    per_leg(leg => leverage(pose)[leg].along(axis)),
+    per_leg(leg => (leg_lengths(nudged)[leg] - leg_lengths(pose)[leg]) / 1e-7),
   )
 }

@@ -1,9 +1,8 @@
 // Weakens cues as the legs near their limits. It looks ahead, so that creeping alone can always
 // stop the deck in time, and the rig never has to stop it with a bump.
-import arrays
 import ./axes { Axes, Axis }
 import ./creep
-import ./geometry { leg_count, leg_length }
+import ./geometry { leg_count, leg_length, per_leg }
 import ./rig { meters, tick_seconds }
 
 // The worst case ahead is found from the legs' leverage now. The reserves cover how that may
@@ -55,10 +54,10 @@ fn Outlook.room(self, velocity: Axes, tilt: Axes) -> Room {
   speeds = Span.between(-creep.top_speed(), creep.top_speed()).including(velocity)
 
   [
-    arrays.filled_by(leg => longest - leg_length(poses.farthest(@leverage[leg]), leg)),
-    arrays.filled_by(leg => leg_length(poses.farthest(-@leverage[leg]), leg) - shortest),
-    arrays.map(@leverage, lever => fastest - speeds.farthest(lever).dot(lever)),
-    arrays.map(@leverage, lever => fastest + speeds.farthest(-lever).dot(lever)),
+    per_leg(leg => longest - leg_length(poses.farthest(@leverage[leg]), leg)),
+    per_leg(leg => leg_length(poses.farthest(-@leverage[leg]), leg) - shortest),
+    per_leg(leg => fastest - speeds.farthest(@leverage[leg]).dot(@leverage[leg])),
+    per_leg(leg => fastest + speeds.farthest(-@leverage[leg]).dot(@leverage[leg])),
     (max_travel - poses.high).array(),
     (max_travel + poses.low).array(),
   ]
