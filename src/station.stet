@@ -26,7 +26,10 @@ pub fn Station.receive(
   // A late or duplicate packet is ignored and changes nothing, and no other packet is ignored.
   claim (result is :ignored) == (sequence <= (old @senders).last_sequence(sender))
   claim if result is :ignored { identical(self, old self) }
-  claim if result is :accepted { @senders.last_sequence(sender) == sequence }
+  claim if result is not :ignored | :refused(:too_many_senders) {
+    @senders.last_sequence(sender) == sequence
+  }
+
   claim if result is not :accepted { identical(@platform, old @platform) }
 
   // Legs only move at a tick, so sending faster can't make them faster.
