@@ -3,6 +3,7 @@
 ## Open questions
 - **What makes a packet late?** The spec doesn't say, and the two ends share no clock. Here a packet is late if one with a higher number has already come from the same sender. One that was delayed but not overtaken still counts.
 - **Who may move the bridge?** Here anyone who can reach the port may, since the spec has no accounts.
+- **Which machine, and which pilot?** The spec gives no sizes, and no limits of perception. README.md's are typical ones. The sensation is the one at the middle of the deck, and the deck boards at center height.
 
 ## Rules that must always hold
 1. No leg is ever too long or too short, or moves too fast.
@@ -12,3 +13,15 @@
 5. If my stream stops, the platform comes to rest at center, with no jolt.
 6. The pilot doesn't notice the platform tilting or creeping back to center.
 7. A reply tells me the truth about the pose, and about what the pilot didn't get to feel.
+
+## Other rules
+- One sender streams at a time. Another may take over once that one's last cue has run out, even while the platform is settling.
+- If several cues arrive within one tick, only the last is played, and all get that tick's report.
+- A refused packet uses up its number, except for `too_many_senders`. An invalid one doesn't.
+- `attach` doesn't bring the platform home. Stop the stream or send exact zeros, and wait, which can take about 20 s.
+- A jolt fades over about 0.25 s, and the start of a turn over about 1 s. A sustained heave or turn can't be given, and shows in the error.
+- Cues aim to keep each leg 5 cm from its ends, and the deck within 0.45 m of center in surge and sway, 0.6 m in heave, 0.33 rad in roll and pitch, and 0.3 rad in yaw.
+- A tilt is weakened by a share of its own, for roll and pitch alike, which shows in `error` and not in `scale`.
+- An acceleration beyond ±10,000 is invalid. A datagram gets no reply if it's over 1,024 bytes, isn't UTF-8, or doesn't begin with one of the four requests' words.
+- If the process stalls, it makes up the missed ticks before it reads another packet.
+- Nothing is saved. SIGTERM ends the server at once, and it starts again at center with the bridge attached.
