@@ -42,7 +42,11 @@ pub fn leg_length(pose: Axes, leg: Leg) -> F64 {
   (pose.linear() + attitude(pose).rotate(deck_joints[leg]) - floor_joints[leg]).length()
 }
 
-pub fn leg_lengths(pose: Axes) -> [F64; leg_count] { per_leg(leg => leg_length(pose, leg)) }
+pub fn leg_lengths(pose: Axes) -> [F64; leg_count] {
+  claim every leg in 0..leg_count { identical(result[leg], leg_length(pose, leg)) }
+
+  per_leg(leg => leg_length(pose, leg))
+}
 
 // Returns how fast each leg lengthens as the pose changes along each axis.
 pub fn leverage(pose: Axes) -> [Axes; leg_count] {

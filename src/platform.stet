@@ -20,7 +20,8 @@ pub type Platform {
   pub readonly motion: Motion = motion.at_rest,
   pub readonly delivery: Delivery = Delivery {},  // of the latest tick
 }
-  // With the bridge attached, every leg is at its center length.
+  // With the bridge attached, the deck is at center, and every leg is at its center length.
+  claim if @state is :boarding | :parked { @motion.rig.pose == Axes {} }
   claim if @state is :boarding | :parked { @motion.rig.legs == centered_legs }
   // A cue is never held for more than a quarter of a second.
   claim if @state is :cueing(_, ticks_left) { 1 <= ticks_left <= 25 }
@@ -32,6 +33,7 @@ pub fn Platform.new() -> Platform { Platform {} }
 pub fn Platform.obey(edit self, command: Command) -> Refusal? {
   claim if result is not none { identical(self, old self) }
   claim @motion.rig.legs == old @motion.rig.legs
+  claim if command is not :attach { identical(@motion, old @motion) }
 
   // A cue is refused just when the bridge is attached, and only `detach` takes the bridge away.
   claim if command is :cue(_) { (result is not none) == (old @state is :boarding) }

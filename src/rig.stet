@@ -21,6 +21,15 @@ pub const centered_legs: Legs = [(min_length + max_length) / 2; leg_count]
 pub type Rig { pub readonly pose: Axes = Axes {}, pub readonly legs: Legs = centered_legs }
   // No leg is shorter than 2.2 m or longer than 3.4 m.
   claim every leg in 0..leg_count { 2_200_000 <= @legs[leg] <= 3_400_000 }
+  // The legs are the ones that the pose needs, so their limits are the deck's limits too.
+  claim legs_match(@pose, @legs)
+
+// Whether each leg is as long as the pose needs, to the nearest micrometer.
+spec fn legs_match(pose: Axes, legs: Legs) -> Bool {
+  every leg in 0..leg_count {
+    (geometry.leg_length(pose, leg) * 1e6).round().to_int() == legs[leg]
+  }
+}
 
 pub const centered = Rig {}
 
@@ -35,8 +44,14 @@ fn legs_for(pose: Axes) -> Legs? {
     every leg in 0..leg_count { min_length <= legs[leg] <= max_length }
   }
 
+  claim if result is some(legs) { legs_match(pose, legs) }
+
   var legs = centered_legs
   for leg, length in geometry.leg_lengths(pose) {
+    invariant every done in 0..leg {
+      (geometry.leg_length(pose, done) * 1e6).round().to_int() == legs[done]
+    }
+
     legs[leg] = try (length * F64(micrometers_per_meter)).round().to_int(min_length, max_length)
   }
 

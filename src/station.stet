@@ -34,6 +34,7 @@ pub fn Station.receive(
 
   // Legs only move at a tick, so sending faster can't make them faster.
   claim @platform.motion.rig.legs == old @platform.motion.rig.legs
+  claim if command is not :attach { identical(@platform.motion, old @platform.motion) }
   claim if old @platform.state is :boarding and command is not :detach {
     @platform.state is :boarding
   }
