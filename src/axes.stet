@@ -61,3 +61,13 @@ pub fn Axes.of(linear: Vec3<F64>, angular: Vec3<F64>) -> Axes {
 pub fn Axes.is_near(self, other: Axes, tolerance: F64) -> Bool {
   Axis.all.all(axis => (@along(axis) - other.along(axis)).abs() <= tolerance)
 }
+
+// Whether every axis is a number, and is no larger than the limit for its kind.
+pub spec fn Axes.is_within(self, linear: F64, angular: F64) -> Bool {
+  @surge.abs() <= linear
+    and @sway.abs() <= linear
+    and @heave.abs() <= linear
+    and @roll.abs() <= angular
+    and @pitch.abs() <= angular
+    and @yaw.abs() <= angular
+}

@@ -8,7 +8,7 @@ import ./washout { Washout }
 
 pub type Motion {
   pub readonly rig: Rig = rig.centered,
-  velocity: Axes = Axes {},
+  pub readonly velocity: Axes = Axes {},  // over the latest tick
   washout: Washout = Washout(),
 }
 
@@ -22,7 +22,16 @@ pub data Delivery {
 
 // Whether the deck is at center to the micrometer, and isn't just passing through.
 pub fn Motion.is_at_rest(self) -> Bool {
-  @rig.legs == rig.centered_legs and @velocity.is_near(Axes {}, 1e-5)
+  claim if result { @has_stopped_at_center() }
+
+  // The legs alone don't say where the deck is, since more than one pose has the same lengths.
+  is_centered = @rig.legs == rig.centered_legs and @rig.pose.is_near(Axes {}, 1e-5)
+  is_centered and @velocity.is_near(Axes {}, 1e-5)
+}
+
+// The deck is within 0.01 mm of center and slower than 0.01 mm/s, and likewise in milliradians.
+pub spec fn Motion.has_stopped_at_center(self) -> Bool {
+  @rig.pose.is_within(1e-5, 1e-5) and @velocity.is_within(1e-5, 1e-5)
 }
 
 // With no request, the deck only creeps toward center.

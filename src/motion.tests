@@ -29,6 +29,16 @@ fn Motion.expect_unnoticed_return(edit self) {
   expect @rig.legs == rig.centered_legs
 }
 
+test "a deck is at rest only if it's both at center and stopped" {
+  nudge = only(each(Axis.all), each(1e-3, -1e-3))
+  expect at_rest.is_at_rest()
+  expect not Motion { velocity: nudge }.is_at_rest()
+
+  var off_center = at_rest
+  _ = off_center.rig.move(nudge)
+  expect not off_center.is_at_rest()
+}
+
 test "a brief jolt is given by moving, with hardly any tilt" {
   axis = each(Axis.surge, :sway, :heave)
   request = only(axis, each(1.0, -1.0))

@@ -22,6 +22,7 @@ pub type Platform {
 }
   // With the bridge attached, the deck is at center, and every leg is at its center length.
   claim if @state is :boarding | :parked { @motion.rig.pose == Axes {} }
+  claim if @state is :boarding | :parked { @motion.velocity == Axes {} }
   claim if @state is :boarding | :parked { @motion.rig.legs == centered_legs }
   // A cue is never held for more than a quarter of a second.
   claim if @state is :cueing(_, ticks_left) { 1 <= ticks_left <= 25 }
@@ -40,6 +41,10 @@ pub fn Platform.obey(edit self, command: Command) -> Refusal? {
   claim if old @state is :boarding { (@state is :boarding) == (command is not :detach) }
   claim if command is :attach { (result is none) == (@state is :boarding) }
   claim if command is :attach and old @state is :parked { result is none }
+
+  // The bridge never attaches to a deck that's moving, off center, or about to be moved by a cue.
+  claim if @state is :boarding { (old @motion).has_stopped_at_center() }
+  claim if @state is :boarding and old @state is :cueing(request, _) { request == Axes {} }
 
   match command {
     :cue(request) => {

@@ -1,3 +1,5 @@
+import ./axes { Axis }
+
 const push = Axes { surge: 2.0 }
 
 fn Platform.wait(edit self, ticks: Int) {
@@ -47,6 +49,35 @@ test "the bridge can't attach until the platform is back at rest" {
 
   expect platform.obey(:attach) is none
   expect platform == Platform()
+}
+
+// Jolts the deck off center, and searches for the cue that has it back there one tick later.
+fn passing_through_center(axis: Axis, size: F64) -> Platform {
+  var away = detached(), back = detached()
+  away.stream(Axes.from(other => if other == axis { size } else { 0.0 }), 1)
+
+  var too_weak = 0.0, too_strong = -4.0 * size
+  for _ in 0..40 {
+    middle = (too_weak + too_strong) / 2.0
+    back = away
+    back.stream(Axes.from(other => if other == axis { middle } else { 0.0 }), 1)
+    if back.motion.rig.pose.along(axis) * size > 0.0 {
+      too_weak = middle
+    } else {
+      too_strong = middle
+    }
+  }
+
+  back
+}
+
+test "the bridge can't attach to a deck that's passing through center" {
+  var platform = passing_through_center(each(Axis.heave, :roll, :pitch, :yaw), each(0.01, -0.5))
+  expect platform.motion.rig.legs == centered_legs
+  expect platform.motion.rig.pose.is_near(Axes {}, 1e-9)
+
+  expect platform.obey(:cue(Axes {})) is none
+  expect platform.obey(:attach) == :still_moving
 }
 
 test "the bridge can attach during a stream of zeros, whose next cue is refused" {
