@@ -20,6 +20,18 @@ test "the legs stop at their ends, and can come back" {
   expect rig.move(Axes { heave: -speed }) == 1.0
 }
 
+test "a tilted deck that runs into a leg's end never leaves its line" {
+  velocity = Axes { surge: 0.1, sway: -0.05, heave: 0.2, roll: 0.04, pitch: -0.07, yaw: 0.03 }
+  direction = each(1.0, -1.0)
+  var rig = Rig {}, ticks_moved = 0.0
+  for _ in 0..400 {
+    ticks_moved += rig.move(velocity * direction)
+    expect rig.pose.is_near(velocity * (direction * ticks_moved * tick_seconds), 1e-12)
+  }
+
+  expect rig.legs.count(length => length == min_length or length == max_length) == 1
+}
+
 test "a velocity that isn't a number moves nothing" {
   var rig = Rig {}
   expect rig.move(Axes { roll: each(F64.nan(), F64.infinity()) }) == 0.0
