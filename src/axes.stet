@@ -62,6 +62,13 @@ pub fn Axes.is_near(self, other: Axes, tolerance: F64) -> Bool {
   Axis.all.all(axis => (@along(axis) - other.along(axis)).abs() <= tolerance)
 }
 
+// Whether no axis is farther than `limit` from zero.
+pub fn Axes.is_at_most(self, limit: F64) -> Bool {
+  claim result == @is_within(limit, limit)
+
+  @array().all(value => value.abs() <= limit)
+}
+
 // Whether every axis is a number, and is no larger than the limit for its kind.
 pub spec fn Axes.is_within(self, linear: F64, angular: F64) -> Bool {
   @surge.abs() <= linear

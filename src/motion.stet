@@ -25,8 +25,8 @@ pub fn Motion.is_at_rest(self) -> Bool {
   claim if result { @has_stopped_at_center() }
 
   // The legs alone don't say where the deck is, since more than one pose has the same lengths.
-  is_centered = @rig.legs == rig.centered_legs and @rig.pose.is_near(Axes {}, 1e-5)
-  is_centered and @velocity.is_near(Axes {}, 1e-5)
+  is_centered = @rig.legs == rig.centered_legs and @rig.pose.is_at_most(1e-5)
+  is_centered and @velocity.is_at_most(1e-5)
 }
 
 // The deck is within 0.01 mm of center and slower than 0.01 mm/s, and likewise in milliradians.

@@ -12,6 +12,10 @@ pub const min_length = 2_200_000
 pub const max_length = 3_400_000
 pub const max_change_per_tick = 6_000  // 0.6 m/s
 
+// The legs are only measured at each tick, so a whole turn within one would look like no move at
+// all. This rules that out, and is far more than the legs could follow, in m/s or rad/s.
+const max_deck_speed = 10.0
+
 const smallest_share = 1.0 / 32_768.0  // If even this much of a move is too much, the deck stops.
 
 pub fn meters(micrometers: Int) -> F64 { F64(micrometers) / F64(micrometers_per_meter) }
@@ -44,7 +48,7 @@ pub spec fn is_within_one_tick(before: Legs, after: Legs) -> Bool {
 
 // Whether a whole tick at `velocity` would keep every leg within its limits.
 pub spec fn Rig.has_room_for(self, velocity: Axes) -> Bool {
-  every leg in 0..leg_count {
+  velocity.is_within(10.0, 10.0) and every leg in 0..leg_count {
     needed_length(@pose + velocity * tick_seconds, leg) is some(length)
       and 2_200_000 <= length <= 3_400_000
       and -6_000 <= length - @legs[leg] <= 6_000
@@ -86,6 +90,7 @@ pub fn Rig.move(edit self, velocity: Axes) -> F64 {
   }
 
   claim if result == 0.0 { identical(self, old self) }
+  claim if result > 0.0 { (velocity * result).is_within(10.0, 10.0) }
 
   // It's only cut short if it has to be.
   claim if (old self).has_room_for(velocity) { result == 1.0 }
@@ -114,6 +119,7 @@ fn Rig.after_tick(self, velocity: Axes) -> Rig? {
   claim if result is some(moved) { identical(moved.pose, @pose + velocity * tick_seconds) }
   claim if result is some(moved) { is_within_one_tick(@legs, moved.legs) }
 
+  if not velocity.is_at_most(max_deck_speed) { return none }
   pose = @pose + velocity * tick_seconds
   legs = try legs_for(pose)
   if is_slow_enough(@legs, legs) { Rig { pose, legs } } else { none }

@@ -1,3 +1,5 @@
+import math { tau }
+
 expect legs_for(Axes {}) == centered_legs
 
 test "a move within the limits is made in full" {
@@ -30,6 +32,13 @@ test "a tilted deck that runs into a leg's end never leaves its line" {
   }
 
   expect rig.legs.count(length => length == min_length or length == max_length) == 1
+}
+
+test "a whole turn in one tick doesn't pass for standing still" {
+  turn = each(Axes { roll: tau }, Axes { pitch: -tau }, Axes { yaw: tau })
+  var rig = Rig {}
+  expect rig.move(turn / tick_seconds) < 0.001
+  expect rig.pose.is_near(Axes {}, 0.01)
 }
 
 test "a velocity that isn't a number moves nothing" {
