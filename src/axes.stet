@@ -78,3 +78,12 @@ pub spec fn Axes.is_within(self, linear: F64, angular: F64) -> Bool {
     and @pitch.abs() <= angular
     and @yaw.abs() <= angular
 }
+
+pub spec fn Axes.has_nan(self) -> Bool {
+  @surge.is_nan()
+    or @sway.is_nan()
+    or @heave.is_nan()
+    or @roll.is_nan()
+    or @pitch.is_nan()
+    or @yaw.is_nan()
+}

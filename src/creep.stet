@@ -21,6 +21,11 @@ pub fn acceleration(pose: Axes, velocity: Axes, goal: Axes) -> Axes {
   claim not (result.surge.abs() > 0.1 or result.sway.abs() > 0.1 or result.heave.abs() > 0.1)
   claim not (result.roll.abs() > 0.07 or result.pitch.abs() > 0.07 or result.yaw.abs() > 0.07)
 
+  // And it's a number on every axis, if it was given numbers.
+  claim if not pose.has_nan() and velocity.is_within(10.0, 10.0) and goal.is_within(10.0, 10.0) {
+    result.is_within(0.1, 0.07)
+  }
+
   Axes.from(axis => {
     limit = limits(axis)
     distance = goal.along(axis) - pose.along(axis)

@@ -11,6 +11,8 @@ pub type Motion {
   pub readonly velocity: Axes = Axes {},  // over the latest tick
   washout: Washout = Washout(),
 }
+  // The velocity is always a number, so the deck can always creep home.
+  claim @velocity.is_within(10.0, 10.0)
 
 pub const at_rest = Motion {}
 
@@ -42,7 +44,7 @@ pub fn Motion.step(edit self, request: Axes?) -> Delivery {
   (velocity, softened) = @plan(request)
   @washout.record(request else Axes {})
   kept = @rig.move(velocity)
-  @velocity = velocity * kept
+  @velocity = if kept > 0.0 { velocity * kept } else { Axes {} }
   Delivery {
     error: (request else Axes {}) - sensation.felt(pose, before, @velocity),
     scale: softened * kept,

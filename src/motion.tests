@@ -39,6 +39,13 @@ test "a deck is at rest only if it's both at center and stopped" {
   expect not off_center.is_at_rest()
 }
 
+test "a request that isn't a number stops the deck, which can still creep home" {
+  var motion = at_rest
+  _ = motion.hold(Axes { heave: 1.0 }, 10)
+  expect motion.step(Axes { surge: F64.nan() }).scale == 0.0
+  motion.expect_unnoticed_return()
+}
+
 test "a brief jolt is given by moving, with hardly any tilt" {
   axis = each(Axis.surge, :sway, :heave)
   request = only(axis, each(1.0, -1.0))

@@ -29,6 +29,7 @@ pub type Rig { pub readonly pose: Axes = Axes {}, pub readonly legs: Legs = cent
   claim every leg in 0..leg_count { 2_200_000 <= @legs[leg] <= 3_400_000 }
   // The legs are the ones that the pose needs, so their limits are the deck's limits too.
   claim legs_match(@pose, @legs)
+  claim not @pose.has_nan()
 
 // How long a leg has to be for the pose, to the nearest micrometer.
 spec fn needed_length(pose: Axes, leg: Leg) -> Int? {
@@ -120,7 +121,9 @@ fn Rig.after_tick(self, velocity: Axes) -> Rig? {
   claim if result is some(moved) { is_within_one_tick(@legs, moved.legs) }
 
   if not velocity.is_at_most(max_deck_speed) { return none }
+  prove (velocity * tick_seconds).is_within(1.0, 1.0)
   pose = @pose + velocity * tick_seconds
+  prove not pose.has_nan()
   legs = try legs_for(pose)
   if is_slow_enough(@legs, legs) { Rig { pose, legs } } else { none }
 }
