@@ -36,9 +36,24 @@ pub spec fn Motion.has_stopped_at_center(self) -> Bool {
   @rig.pose.is_within(1e-5, 1e-5) and @velocity.is_within(1e-5, 1e-5)
 }
 
+// Whether the legs have room for a tick of creeping to center, as softening is meant to ensure.
+pub spec fn Motion.has_room_to_creep(self) -> Bool { @rig.has_room_for(@creeping_toward(Axes {})) }
+
+// Whether one tick's change of velocity is within 0.1 m/s² and 0.07 rad/s², apart from rounding.
+pub spec fn is_gentle(before: Axes, after: Axes) -> Bool {
+  (after - before).is_within(0.001_000_001, 0.000_700_001)
+}
+
 // With no request, the deck only creeps toward center.
 pub fn Motion.step(edit self, request: Axes?) -> Delivery {
   claim is_within_one_tick(old @rig.legs, @rig.legs)
+
+  // The velocity is the one that the deck really moved at.
+  claim @rig.pose == old @rig.pose + @velocity * tick_seconds
+
+  claim if request is none and (old self).has_room_to_creep() {
+    is_gentle(old @velocity, @velocity)
+  }
 
   (pose, before) = (@rig.pose, @velocity)
   (velocity, softened) = @plan(request)
@@ -49,6 +64,13 @@ pub fn Motion.step(edit self, request: Axes?) -> Delivery {
     error: (request else Axes {}) - sensation.felt(pose, before, @velocity),
     scale: softened * kept,
   }
+}
+
+// What `step` would do, for claims, which can't edit.
+pub fn Motion.after_step(self, request: Axes?) -> (Motion, Delivery) {
+  var next = self
+  delivery = next.step(request)
+  (next, delivery)
 }
 
 // Returns the velocity for the next tick, and the share of the jolt that's in it.
@@ -70,5 +92,7 @@ fn Motion.plan(self, request: Axes?) -> (Axes, F64) {
 }
 
 fn Motion.creeping_toward(self, goal: Axes) -> Axes {
+  claim if goal.is_within(10.0, 10.0) { is_gentle(@velocity, result) }
+
   @velocity + creep.acceleration(@rig.pose, @velocity, goal) * tick_seconds
 }

@@ -21,12 +21,13 @@ fn Motion.expect_unnoticed_return(edit self) {
     velocity = (@rig.pose - pose) / tick_seconds
     expect (velocity - before).linear().max_abs_component() / tick_seconds < 0.1001
     for axis in [Axis.roll, :pitch, :yaw] {
+      expect (velocity - before).along(axis).abs() / tick_seconds < 0.0701
       turn = velocity.along(axis).abs()
       expect turn.to_degrees() < 2.5 or turn < before.along(axis).abs()
     }
   }
 
-  expect @rig.legs == rig.centered_legs
+  expect @rig.legs == rig.centered_legs and @is_at_rest()
 }
 
 test "a deck is at rest only if it's both at center and stopped" {

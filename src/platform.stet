@@ -1,6 +1,6 @@
 // Decides when the platform may move: not with the bridge attached, and not on a stale cue.
 import ./axes { Axes }
-import ./motion { Delivery, Motion }
+import ./motion { Delivery, Motion, is_gentle }
 import ./rig { centered_legs, is_within_one_tick }
 
 const cue_lifetime = 25  // ticks
@@ -76,6 +76,16 @@ pub fn Platform.tick(edit self) {
 
   // Every tick brings a cue nearer to its end, and only a command starts another.
   claim if @state is :cueing(_, after) { old @state is :cueing(_, before) and after < before }
+
+  // Silence gives the deck only a gentle acceleration, and it parks once that has stopped it.
+  claim if old @state is :settling {
+    (next, _) = (old @motion).after_step(none)
+    if @state is :parked { next.has_stopped_at_center() } else { identical(@motion, next) }
+  }
+
+  claim if old @state is :settling and @state is not :parked and (old @motion).has_room_to_creep() {
+    is_gentle(old @motion.velocity, @motion.velocity)
+  }
 
   match @state {
     :boarding | :parked => {}
