@@ -51,6 +51,16 @@ pub fn Motion.step(edit self, request: Axes?) -> Delivery {
   // The velocity is the one that the deck really moved at.
   claim @rig.pose == old @rig.pose + @velocity * tick_seconds
 
+  // The rig can weaken the plan further, but only as a whole, and `scale` counts both shares.
+  claim {
+    (planned, softened) = (old self).plan(request)
+    any kept: F64 {
+      0.0 <= kept <= 1.0
+        and identical(result.scale, softened * kept)
+        and identical(@velocity, if kept > 0.0 { planned * kept } else { Axes {} })
+    }
+  }
+
   claim if request is none and (old self).has_room_to_creep() {
     is_gentle(old @velocity, @velocity)
   }
@@ -75,6 +85,17 @@ pub fn Motion.after_step(self, request: Axes?) -> (Motion, Delivery) {
 
 // Returns the velocity for the next tick, and the share of the jolt that's in it.
 fn Motion.plan(self, request: Axes?) -> (Axes, F64) {
+  claim 0.0 <= result.1 <= 1.0
+
+  // A cue's jolt is weakened by one share for all six axes, and its tilt by another.
+  claim if request is some(requested) {
+    jolt = sensation.acceleration_for(@rig.pose, @washout.jolt(requested, @rig.pose))
+    any tilt_share: F64 {
+      creeping = @creeping_toward(@washout.tilt(requested) * tilt_share)
+      0.0 <= tilt_share <= 1.0 and identical(result.0, creeping + jolt * tick_seconds * result.1)
+    }
+  }
+
   returning = @creeping_toward(Axes {})
   requested = request else return (returning, 1.0)
 

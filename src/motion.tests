@@ -131,6 +131,63 @@ test "a jolt that's too strong is scaled alike on every axis" {
   expect (request - error).is_near(request * scale, 0.01)
 }
 
+// Checks that what a sudden jolt adds to the pilot's sensation is that jolt, times the scale that's
+// reported, which it returns. The washout is emptied, so that all of the request is new.
+fn Motion.expect_direction_kept(self, jolt: Axes) -> F64 {
+  fresh = Motion { ..self, washout: Washout() }
+  (with_jolt, without) = (fresh.after_step(jolt).1, fresh.after_step(none).1)
+  added = jolt - with_jolt.error + without.error
+  wanted = jolt * with_jolt.scale
+
+  // The cabin's axes turn a little during the tick, which only shows in the angular part.
+  expect (added - wanted).linear().length() < 1e-9
+  expect added.is_near(wanted, 0.01 * wanted.dot(wanted).sqrt() + 1e-9)
+  with_jolt.scale
+}
+
+// Too much for the legs, and of a different size on each axis. Each bit of `signs` flips one axis.
+fn hard_jolt(signs: Int) -> Axes {
+  sizes = Axes { surge: 30.0, sway: 12.0, heave: 20.0, roll: 3.0, pitch: 6.0, yaw: 9.0 }
+  Axes.from(axis => sizes.along(axis) * if ((signs >> Int(axis)) & 1) == 1 { -1.0 } else { 1.0 })
+}
+
+test "a jolt that's too strong keeps its direction on a tilted deck" {
+  var motion = at_rest
+  _ = motion.hold(Axes { surge: each(4.0, -4.0), sway: each(3.0, -3.0) }, 10 * second)
+  expect min(motion.rig.pose.roll.abs(), motion.rig.pose.pitch.abs()) > 0.15
+  for signs in 0..64 {
+    expect 0.0 < motion.expect_direction_kept(hard_jolt(signs)) < 0.6
+  }
+}
+
+test "a jolt that's too strong keeps its direction near the legs' ends" {
+  slope = each(
+    Axes { heave: -0.02 },
+    Axes { heave: 0.02 },
+    Axes { surge: 0.005, heave: -0.02, yaw: 0.001 },
+  )
+  var motion = at_rest
+  for tick in 0..6 * second { _ = motion.step(slope * F64(tick)) }
+  expect motion.rig.legs.any(length => (length - 2_800_000).abs() > 450_000)
+
+  for signs in 0..64 {
+    expect 0.0 < motion.expect_direction_kept(hard_jolt(signs)) < 0.15
+  }
+}
+
+test "a tilt that's weakened for want of room keeps its direction to within a degree" {
+  // An ever-growing heave holds the deck high or low, so that the legs can't give the whole tilt.
+  slope = each(-0.01, 0.02)
+  var motion = at_rest
+  for tick in 0..15 * second {
+    _ = motion.step(Axes { surge: -8.0, sway: 6.0, heave: slope * F64(tick) })
+  }
+
+  push = sensation.at_rest(motion.rig.pose)
+  expect 1.0 < push.linear().xy().length() < 2.3
+  expect (push.sway.atan2(push.surge) - F64(6).atan2(-8.0)).abs().to_degrees() < 1.0
+}
+
 test "a push that's too strong gets the steepest tilt, in its own direction" {
   request = Axes { surge: -8.0, sway: 6.0 }
   var motion = at_rest
@@ -185,6 +242,8 @@ fn Motion.fly_wildly(edit self, seed: Int) {
         else => none
       })
     }
+
+    _ = @expect_direction_kept(peak)
   }
 }
 
