@@ -1,4 +1,5 @@
 import ./axes { Axis }
+import ./instruments
 
 fn are_near(lengths: [F64; leg_count], expected: [F64; leg_count]) -> Bool {
   every leg in 0..leg_count { (lengths[leg] - expected[leg]).abs() < 1e-6 }
@@ -32,4 +33,10 @@ test "leverage says what a nudge does to each leg" {
     per_leg(leg => leverage(pose)[leg].along(axis)),
     per_leg(leg => (leg_lengths(nudged)[leg] - leg_lengths(pose)[leg]) / 1e-7),
   )
+}
+
+test "any pose has the lengths that a tape measure finds" (values: [i8; 6]) {
+  pose = Axes.from(axis => F64(values[Int(axis)]) / 200.0)
+  measured = instruments.leg_lengths(pose)
+  expect are_near(leg_lengths(pose), per_leg(leg => measured[leg]))
 }
