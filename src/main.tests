@@ -24,6 +24,10 @@ fn field(reply: Str, name: Str) -> Text {
   (rest else panic("the reply has no {name}")).trim().cut(' ').0
 }
 
+fn numbers(reply: Str, name: Str) -> List<F64> {
+  field(reply, name).split(',').map(word => word.to_float() else panic("{name} isn't numbers"))
+}
+
 test "the platform starts at center, and refuses motion until the bridge is detached" {
   with_server(() => {
     reply = send("sim", "cue 1 2 0 0 0 0 0\n")
@@ -63,6 +67,19 @@ test "silence settles the platform, and then the bridge can attach" {
     wait(20s)
     attached = send("sim", "attach 4")
     expect field(attached, "state") == "boarding" and field(attached, "legs") == centered
+  })
+}
+
+test "a settling platform reports the tilt that the pilot still feels" {
+  with_server(() => {
+    _ = send("sim", "detach 1")
+    for number in 2..300 { _ = send("sim", "cue {number} 2 0 0 0 0 0") }
+    wait(1s)
+
+    reply = send("sim", "status")
+    (pitch, error) = (numbers(reply, "pose")[4], numbers(reply, "error")[0])
+    expect field(reply, "state") == "settling" and pitch > 0.05
+    expect error.is_near(-9.80665 * pitch.sin(), 0.11)  // The rest is the creep home.
   })
 }
 

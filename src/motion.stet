@@ -51,6 +51,12 @@ pub fn Motion.step(edit self, request: Axes?) -> Delivery {
   // The velocity is the one that the deck really moved at.
   claim @rig.pose == old @rig.pose + @velocity * tick_seconds
 
+  // The error comes from that move, and not from the plan. Silence asks for zeros.
+  claim identical(
+    result.error,
+    (request else Axes {}) - sensation.felt(old @rig.pose, old @velocity, @velocity),
+  )
+
   // The rig can weaken the plan further, but only as a whole, and `scale` counts both shares.
   claim {
     (planned, softened) = (old self).plan(request)

@@ -202,6 +202,14 @@ test "a hard jolt leaves room for the tilt that follows it" {
   expect sensation.at_rest(motion.rig.pose).linear().xy().length() > 2.4
 }
 
+test "a move that the rig cuts short shows in the scale and the error" {
+  // Softening never lets the deck get this fast.
+  var motion = Motion { velocity: Axes { heave: 1.001 } }
+  Delivery { error, scale } = motion.step(none)
+  expect scale == 0.5 and motion.rig.pose.heave.is_near(0.005, 1e-12)
+  expect error.is_near(Axes { heave: 50.1 }, 1e-9)
+}
+
 test "a jolt fades out as it uses up the legs' travel" {
   request = Axes { heave: each(4.0, -4.0) }
   var motion = at_rest

@@ -24,6 +24,8 @@ pub type Platform {
   claim if @state is :boarding | :parked { @motion.rig.pose == Axes {} }
   claim if @state is :boarding | :parked { @motion.velocity == Axes {} }
   claim if @state is :boarding | :parked { @motion.rig.legs == centered_legs }
+  // A deck that's level and still feels like nothing, and nothing is being asked of it.
+  claim if @state is :boarding | :parked { @delivery == Delivery { error: Axes {}, scale: 1.0 } }
   // A cue is never held for more than a quarter of a second.
   claim if @state is :cueing(_, ticks_left) { 1 <= ticks_left <= 25 }
 
@@ -34,7 +36,9 @@ pub fn Platform.new() -> Platform { Platform {} }
 pub fn Platform.obey(edit self, command: Command) -> Refusal? {
   claim if result is not none { identical(self, old self) }
   claim @motion.rig.legs == old @motion.rig.legs
-  claim if command is not :attach { identical(@motion, old @motion) }
+  claim if command is not :attach {
+    identical(@motion, old @motion) and identical(@delivery, old @delivery)
+  }
 
   // A cue is refused just when the bridge is attached, and only `detach` takes the bridge away.
   claim if command is :cue(_) { (result is not none) == (old @state is :boarding) }
@@ -77,12 +81,24 @@ pub fn Platform.tick(edit self) {
   // Every tick brings a cue nearer to its end, and only a command starts another.
   claim if @state is :cueing(_, after) { old @state is :cueing(_, before) and after < before }
 
-  // Silence gives the deck only a gentle acceleration, and it parks once that has stopped it.
-  claim if old @state is :settling {
-    (next, _) = (old @motion).after_step(none)
-    if @state is :parked { next.has_stopped_at_center() } else { identical(@motion, next) }
+  // The deck takes one step, for its cue or for silence, and that step is the one that's reported.
+  claim if old @state is :cueing(request, _) {
+    (next, delivery) = (old @motion).after_step(request)
+    identical(@motion, next)
+      and identical(@delivery, delivery)
+      and @state is :cueing(_, _) | :settling
   }
 
+  claim if old @state is :settling {
+    (next, delivery) = (old @motion).after_step(none)
+    match @state {
+      :settling => identical(@motion, next) and identical(@delivery, delivery)
+      :parked => next.has_stopped_at_center()
+      else => false
+    }
+  }
+
+  // Silence gives the deck only a gentle acceleration.
   claim if old @state is :settling and @state is not :parked and (old @motion).has_room_to_creep() {
     is_gentle(old @motion.velocity, @motion.velocity)
   }

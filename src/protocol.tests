@@ -1,3 +1,6 @@
+import addr { Endpoint }
+import ./instruments
+
 expect parse("status\r\n") == :status
 expect parse(" attach  9223372036854775807") == :numbered(Int.max_value(), :attach)
 
@@ -15,3 +18,66 @@ test "a mistake is named" {
 test "no datagram makes the parser panic" (verb: Bool, bytes: List<u8>) {
   _ = parse(concat([if verb { "cue 1 0 0 0 0 0 " } else { "" }, bytes])) catch _ { return }
 }
+
+// Whether the reply's field has these numbers, to within `tolerance`.
+fn says(reply: Str, name: Str, expected: [F64], tolerance: F64) -> Bool {
+  field = reply.words().filter_map(word => word.strip_prefix("{name}=")).first() else return false
+  numbers = field.split(',').map(word => word.to_float() else F64.nan())
+  numbers.size == expected.size
+    and every at, number in numbers { number.is_near(expected[at], tolerance) }
+}
+
+// A cue that's sent at every tick, or else silence.
+data Phase { cue: [i8; 6]?, ticks: u8 }
+type Flight = List<Phase> where it.size <= 6
+
+// Checks the reply at each tick against the instruments, and returns the state at the end.
+fn fly_checking_replies(flight: [Phase]) -> State {
+  sender = Endpoint { address: :v4(1), port: 5000 }
+  var station = Station(), earlier = Axes {}, middle = Axes {}
+  var asked = Axes {}, asked_until = 0
+  _ = station.receive(sender, 1, :detach)
+  for phase in flight + [Phase { cue: none, ticks: 255 }] {
+    for _ in 0..phase.ticks {
+      if phase.cue is some(values) {
+        asked = Axes.from(axis => F64(values[Int(axis)]) / 8.0)
+        asked_until = station.ticks + 25
+        expect station.receive(sender, station.ticks + 2, :cue(asked)) == :accepted
+      }
+
+      if station.ticks >= asked_until { asked = Axes {} }
+      station.tick()
+
+      (reply, pose) = (ok(1, station), station.platform.motion.rig.pose)
+      expect says(reply, "tick", [F64(station.ticks)], 0.0)
+      expect says(reply, "pose", pose.array(), 0.51e-6)
+      expect says(reply, "legs", instruments.leg_lengths(pose), 0.51e-6)
+      expect says(reply, "scale", [station.platform.delivery.scale], 0.51e-6)
+
+      // Parking takes up the last micrometer or so at once, and reports no error for that.
+      if station.platform.state is :parked {
+        expect says(reply, "error", Axes {}.array(), 0.0) and pose == Axes {}
+        expect instruments.felt(earlier, middle, pose).is_near(Axes {}, 0.02)
+        earlier = pose
+      } else {
+        error = asked - instruments.felt(earlier, middle, pose)
+        expect says(reply, "error", error.array(), 2e-6)
+        earlier = middle
+      }
+
+      middle = pose
+    }
+  }
+
+  station.platform.state
+}
+
+test "every reply is true, from a tumble on all six axes until the deck has parked" {
+  tumble = [
+    Phase { cue: [24, -16, 8, 4, -6, 5], ticks: 200 },
+    Phase { cue: [-127, 90, -100, -60, 80, 127], ticks: 100 },
+  ]
+  expect fly_checking_replies(tumble + List.filled(9, Phase { cue: none, ticks: 255 })) is :parked
+}
+
+test "every reply is true, on any flight" (flight: Flight) { _ = fly_checking_replies(flight) }
