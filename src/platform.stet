@@ -46,6 +46,15 @@ pub fn Platform.obey(edit self, command: Command) -> Refusal? {
   claim if command is :attach { (result is none) == (@state is :boarding) }
   claim if command is :attach and old @state is :parked { result is none }
 
+  // A cue that's accepted is the one that's played. `detach` does nothing but take the bridge away.
+  claim if command is :cue(asked) and result is none {
+    @state is :cueing(playing, 25) and identical(playing, asked)
+  }
+
+  claim if command is :detach { result is none }
+  claim if command is :detach and old @state is not :boarding { identical(self, old self) }
+  claim if command is :detach and old @state is :boarding { @state is :parked }
+
   // The bridge never attaches to a deck that's moving, off center, or about to be moved by a cue.
   claim if @state is :boarding { (old @motion).has_stopped_at_center() }
   claim if @state is :boarding and old @state is :cueing(request, _) { request == Axes {} }

@@ -39,6 +39,27 @@ pub fn Station.receive(
     @platform.state is :boarding
   }
 
+  // One stream at a time. Only a cue that's accepted makes its sender the streamer.
+  spec is_intruder = old @platform.state is :cueing(_, _) and old @streamer != sender
+  claim @streamer == if result is :accepted and command is :cue(_) { sender } else { old @streamer }
+  claim if result is not :ignored | :refused(:too_many_senders) {
+    (result is :refused(:busy)) == (is_intruder and command is :cue(_))
+  }
+
+  // Nobody else can change a flight, unless it's standing still and they attach the bridge.
+  claim if is_intruder and not identical(@platform, old @platform) {
+    command is :attach and (old @platform.motion).has_stopped_at_center()
+  }
+
+  // Any other cue is played, unless the bridge is attached.
+  claim if command is :cue(asked) and result is not :ignored | :refused(:too_many_senders | :busy) {
+    if old @platform.state is :boarding {
+      result is :refused(:unsafe(:bridge_attached))
+    } else {
+      result is :accepted and @platform.state is :cueing(playing, 25) and identical(playing, asked)
+    }
+  }
+
   match @senders.admit(sender, sequence, @ticks) {
     :fresh => {}
     :stale => return :ignored
@@ -56,7 +77,7 @@ pub fn Station.receive(
 pub fn Station.tick(edit self) {
   claim is_within_one_tick(old @platform.motion.rig.legs, @platform.motion.rig.legs)
   claim if old @platform.state is :boarding { identical(@platform, old @platform) }
-  claim identical(@senders, old @senders)
+  claim identical(@senders, old @senders) and @streamer == old @streamer
 
   @platform.tick()
   @ticks += 1

@@ -33,6 +33,17 @@ test "a second stream is refused until the first falls silent, whose duplicates 
   expect station.receive(ann, 3, push) == :refused(:busy)
 }
 
+test "another sender's `detach` or `attach` doesn't take over a flight" {
+  var station = Station()
+  _ = station.receive(ann, 1, :detach)
+  expect station.receive(ann, 2, push) == :accepted
+  station.tick()
+
+  _ = station.receive(bob, 1, each(Command.detach, :attach))
+  expect station.receive(bob, 2, push) == :refused(:busy)
+  expect station.receive(ann, 3, push) == :accepted
+}
+
 type Number = Int where 1 <= it <= 8
 type Action = attach | detach | cue(surge: i8, yaw: i8) | wait(u8)
 
