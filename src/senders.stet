@@ -22,13 +22,16 @@ pub fn Senders.admit(edit self, sender: Endpoint, sequence: Sequence, tick: Size
   claim (result is :stale) == (sequence <= (old self).last_sequence(sender))
   claim if result is :stale { identical(self, old self) }
   claim if result is :fresh { @last_sequence(sender) == sequence }
+  claim if result is :fresh { @latest.get(sender) == Latest { sequence, tick } }
 
   // A sender that's known is never turned away for want of room.
-  claim if result is :no_room { (old self).last_sequence(sender) == 0 }
+  claim if result is :no_room {
+    (old self).last_sequence(sender) == 0 and @latest.size == 10_000
+  }
 
   // Another sender is only forgotten if the table is full and it's been quiet for two minutes.
   claim every other, before in old @latest {
-    if other != sender and (old @latest.size < max_senders or tick - before.tick < 12_000) {
+    if other != sender and (old @latest.size < 10_000 or tick - before.tick < 12_000) {
       @latest.get(other) == before
     }
   }

@@ -78,6 +78,7 @@ pub fn Station.tick(edit self) {
   claim is_within_one_tick(old @platform.motion.rig.legs, @platform.motion.rig.legs)
   claim if old @platform.state is :boarding { identical(@platform, old @platform) }
   claim identical(@senders, old @senders) and @streamer == old @streamer
+  claim @ticks == old @ticks + 1
 
   @platform.tick()
   @ticks += 1

@@ -44,6 +44,24 @@ test "another sender's `detach` or `attach` doesn't take over a flight" {
   expect station.receive(ann, 3, push) == :accepted
 }
 
+test "a crowd of senders can't make the station forget one that spoke within two minutes" {
+  var station = Station()
+  for _ in 0..20_000 { station.tick() }
+  for number in 0..10_000 {
+    expect station.receive(Endpoint { ..ann, port: u16(number) }, 1, :attach) == :accepted
+  }
+
+  newcomer = Endpoint { ..ann, port: 10_000 }
+  for _ in 0..11_999 { station.tick() }
+  expect station.receive(newcomer, 1, :detach) == :refused(:too_many_senders)
+  expect station.receive(ann, 1, :detach) == :ignored
+  expect station.platform.state is :boarding
+
+  // That refusal didn't use up its number.
+  station.tick()
+  expect station.receive(newcomer, 1, :detach) == :accepted
+}
+
 type Number = Int where 1 <= it <= 8
 type Action = attach | detach | cue(surge: i8, yaw: i8) | wait(u8)
 
