@@ -17,7 +17,7 @@ fn Motion.hold(edit self, request: Axes?, ticks: Int) -> Delivery {
 fn Motion.expect_unnoticed_return(edit self) {
   for _ in 0..30 * second {
     (pose, before) = (@rig.pose, @velocity)
-    _ = @step(none)
+    @step_without_bump(none)
     velocity = (@rig.pose - pose) / tick_seconds
     expect (velocity - before).linear().max_abs_component() / tick_seconds < 0.1001
     for axis in [Axis.roll, :pitch, :yaw] {
@@ -228,11 +228,56 @@ test "near the legs' ends, a jolt is softened only if it leads farther out" {
   expect motion.step(Axes { heave: -7.0 }).scale == 1.0
 }
 
-// Fails if the rig had to cut the tick short, which the pilot would feel as a bump.
+// NOTES.md's limits on a cue.
+const travel = Axes { surge: 0.45, sway: 0.45, heave: 0.6, roll: 0.33, pitch: 0.33, yaw: 0.3 }
+
+// Fails if the rig had to cut the tick short, which the pilot would feel as a bump. It also fails
+// if over a fifth of softening's reserves has gone, since some rarer flight might then bump.
 fn Motion.step_without_bump(edit self, request: Axes?) {
-  (planned, _) = @plan(request)
+  (before, planned) = (@rig.legs, @plan(request).0)
   _ = @step(request)
   expect @velocity == planned
+  expect @rig.legs.all(length => 2_240_000 <= length <= 3_360_000)
+  expect every leg, length in @rig.legs { (length - before[leg]).abs() <= 5_600 }
+  expect Axis.all.all(axis => @rig.pose.along(axis).abs() <= travel.along(axis) + 0.001)
+}
+
+test "the hardest jolt leaves the legs speed and room to spare, even if it's then reversed" {
+  set_time_limit(120s)
+
+  // Each axis is pushed one way, the other way or not at all.
+  digits = each(0..729)
+  jolt = Axes.from(axis => 10_000.0 * F64(digits / 3.pow(Int(axis)) % 3 - 1))
+  var motion = at_rest
+  for _ in 0..15 { motion.step_without_bump(jolt) }
+  for _ in 0..30 { motion.step_without_bump(-jolt) }
+}
+
+test "a push that keeps growing is held at the limits, and leaves the deck a way home" {
+  set_time_limit(120s)
+  slope = only(each(Axis.all), each(0.05, -0.05))
+  var motion = at_rest
+  for tick in 0..10 * second { motion.step_without_bump(slope * F64(tick)) }
+  motion.expect_unnoticed_return()
+}
+
+test "a swing from one extreme to the other, and then silence, needs no bump" {
+  set_time_limit(120s)
+
+  // Only so long a swing can reach the legs' top speed. A search found these: the first four if
+  // softening ignores that speed, and the rest if it forgets that the deck has to get home.
+  outward = each(
+    Axes { surge: -1.0, heave: 1.0, roll: 1.0, pitch: -1.0, yaw: 1.0 },
+    Axes { surge: -1.0, sway: 1.0, heave: 1.0, roll: 1.0, pitch: -1.0, yaw: 1.0 },
+    Axes { surge: -1.0, sway: 1.0, heave: -1.0, roll: -1.0, pitch: 1.0, yaw: 1.0 },
+    Axes { surge: -1.0, sway: 1.0, roll: -1.0, pitch: 1.0, yaw: 1.0 },
+    Axes { surge: 1.0, sway: 1.0, heave: 1.0, pitch: 0.1, yaw: 0.1 },
+    Axes { surge: -1.0, sway: 1.0, heave: -1.0, roll: 0.1, pitch: -0.1 },
+  )
+  var motion = at_rest
+  for tick in 0..5 * second { motion.step_without_bump(outward * (0.02 * F64(tick))) }
+  for _ in 0..second { motion.step_without_bump(outward * -100.0) }
+  motion.expect_unnoticed_return()
 }
 
 // Flies steps, ramps, shaking and gaps, from the gentle to the absurd, on a few axes at a time.
@@ -263,5 +308,14 @@ test "no flight takes a leg to its limits, and every flight is followed by an un
   motion.fly_wildly(
     each(List.filled_by(30, seed => seed) + [268, 405, 432, 536, 539, 5067, 32_165])
   )
+  motion.expect_unnoticed_return()
+}
+
+test "a generated flight, of which `stet test --for` tries new ones, needs no bump either" (
+  seed: Int,
+) {
+  set_time_limit(120s)
+  var motion = at_rest
+  motion.fly_wildly(seed)
   motion.expect_unnoticed_return()
 }
