@@ -89,6 +89,29 @@ test "the pilot doesn't notice the tilt begin, even when the push reverses" {
   }
 }
 
+type Pushes = List<(i8, i8, i8, u8)> where it.size <= 4
+
+test "no run of pushes turns the deck fast enough to notice" (pushes: Pushes) {
+  var motion = at_rest
+  for (surge, sway, heave, ticks) in pushes {
+    for _ in 0..ticks {
+      before = motion.velocity
+      _ = motion.step(Axes { surge: F64(surge), sway: F64(sway), heave: F64(heave) } / 8.0)
+      for axis in [Axis.roll, :pitch, :yaw] {
+        expect motion.velocity.along(axis).abs().to_degrees() < 2.5
+        expect (motion.velocity - before).along(axis).abs() / tick_seconds < 0.0701
+      }
+    }
+  }
+}
+
+test "a push that comes back after a silence is a jolt again" {
+  var motion = at_rest
+  _ = motion.hold(Axes { heave: -1.0 }, 5 * second)
+  _ = motion.hold(none, 3 * second)
+  expect motion.step(Axes { heave: -1.0 }).error.is_near(Axes {}, 0.11)
+}
+
 test "a sustained heave can't be given, and the error says so" {
   var motion = at_rest
   expect motion.hold(Axes { heave: -1.0 }, 20 * second).error.is_near(Axes { heave: -1.0 }, 1e-4)
