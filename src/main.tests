@@ -121,6 +121,13 @@ test "a datagram that isn't a request gets no reply" {
   })
 }
 
+test "a datagram may have 1,024 bytes, and no more" {
+  with_server(() => {
+    expect send("sim", "status".pad_end(1025)) == ""
+    expect send("sim", "status".pad_end(1024)).starts_with("ok 0 ")
+  })
+}
+
 test "SIGTERM stops the server at once" {
   with_server(() => {
     since = checkpoint()

@@ -19,6 +19,16 @@ test "no datagram makes the parser panic" (verb: Bool, bytes: List<u8>) {
   _ = parse(concat([if verb { "cue 1 0 0 0 0 0 " } else { "" }, bytes])) catch _ { return }
 }
 
+test "a refusal gives its own reason" {
+  (refusal, word) = each(
+    (Refusal.unsafe(:bridge_attached), "bridge_attached"),
+    (Refusal.unsafe(:still_moving), "still_moving"),
+    (Refusal.busy, "busy"),
+    (Refusal.too_many_senders, "too_many_senders"),
+  )
+  expect refused(7, refusal, Station()).starts_with("refused 7 reason={word} tick=0 ")
+}
+
 // Whether the reply's field has these numbers, to within `tolerance`.
 fn says(reply: Str, name: Str, expected: [F64], tolerance: F64) -> Bool {
   field = reply.words().filter_map(word => word.strip_prefix("{name}=")).first() else return false

@@ -8,7 +8,7 @@ import signal
 import socket
 import subprocess
 import time
-from math import cos, dist, radians, sin, sqrt
+from math import cos, dist, hypot, radians, sin, sqrt
 
 PORT = int(os.environ["PORT"])
 HEIGHT = sqrt(2.8**2 - (2.0**2 + 1.5**2 - 2 * 2.0 * 1.5 * cos(radians(40))))
@@ -59,6 +59,17 @@ def felt(earlier, middle, later):
     return [sum(turn[i][axis] * push[i] for i in range(3)) + (0, 0, G)[axis] for axis in range(3)]
 
 
+def spin(earlier, later):
+    """What a gyroscope on the deck would read, on average, between two poses a tick apart."""
+    a, b = rotation(*earlier[3:]), rotation(*later[3:])
+    turn = [[sum(a[k][i] * b[k][j] for k in range(3)) for j in range(3)] for i in range(3)]
+    return [(turn[i][j] - turn[j][i]) / (2 * TICK) for i, j in ((2, 1), (0, 2), (1, 0))]
+
+
+def turning(earlier, middle, later):
+    return [(b - a) / TICK for a, b in zip(spin(earlier, middle), spin(middle, later))]
+
+
 def fly(link):
     rng = random.Random(1)
     for size in 1, 10_000, 3, 30, 0, 300, 2, 10:
@@ -67,6 +78,18 @@ def fly(link):
             reply = ask(link, f"cue {next(numbers)} " + " ".join(map(str, cue)))
             assert reply["verdict"] == "ok", reply
             reply["cue"] = cue
+
+
+def burst(link):
+    """Cues that arrive within one tick are each answered, in order, with that tick's report."""
+    sent = [next(numbers) for _ in range(20)]
+    for number in sent:
+        link.send(f"cue {number} 0 0 {number % 5 - 2} 0 0 0".encode())
+    reports = {}
+    for number in sent:
+        verdict, answered, tick, *report = link.recv(1024).decode().split()
+        assert (verdict, answered) == ("ok", str(number)), (verdict, answered, number)
+        assert reports.setdefault(tick, report) == report
 
 
 def flood(seconds, requests):
@@ -101,8 +124,13 @@ def check_replies():
     assert ticks
     for tick in ticks:
         reply = seen[tick]
-        reported = [asked - missing for asked, missing in zip(reply["cue"][:3], reply["error"])]
-        assert dist(reported, felt(*(seen[tick - i]["pose"] for i in (2, 1, 0)))) < 0.04, reply
+        reported = [asked - missing for asked, missing in zip(reply["cue"], reply["error"])]
+        poses = [seen[tick - i]["pose"] for i in (2, 1, 0)]
+        assert dist(reported[:3], felt(*poses)) < 0.04, reply
+
+        # Roll and yaw share their rounding, and the reply's spin is the one at the tick's end.
+        angular = turning(*poses)
+        assert dist(reported[3:], angular) < 0.05 + 0.01 * hypot(*angular), reply
 
 
 command = [os.environ["PROGRAM"], "--listen", f"127.0.0.1:{PORT}"]
@@ -114,6 +142,7 @@ try:
     assert first["reason"] == "bridge_attached"
     ask(link, f"detach {next(numbers)}")
     fly(link)
+    burst(link)
 
     flood(1, (f"cue {n} 10000 -10000 {n % 200 - 100} 0 0 0".encode() for n in itertools.count(1)))
     flood(0.5, itertools.cycle([b"\xff" * 1024, b"cue " * 16_000, b""]))
