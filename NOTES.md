@@ -4,6 +4,7 @@
 - **What makes a packet late?** The spec doesn't say, and the two ends share no clock. Here a packet is late if one with a higher number has already come from the same sender. One that was delayed but not overtaken still counts.
 - **Who may move the bridge?** Here anyone who can reach the port may, since the spec has no accounts.
 - **Which machine, and which pilot?** The spec gives no sizes, and no limits of perception. README.md's are typical ones. The sensation is the one at the middle of the deck, and the deck boards at center height.
+- **Is the pilot's threshold for each axis, or for all together?** Here it's for each. So a diagonal tilt turns at up to 3.5°/s overall, and leans equally both ways until the smaller angle is reached, before it points along the push. One limit for all axes would mend both, but would make such a tilt slower.
 
 ## Rules that must always hold
 1. No leg is ever too long or too short, or moves too fast.
@@ -19,6 +20,7 @@
 - If several cues arrive within one tick, only the last is played, and all get that tick's report.
 - A refused packet uses up its number, except for `too_many_senders`. An invalid one doesn't.
 - `attach` doesn't bring the platform home. Stop the stream or send exact zeros, and wait, which can take about 20 s.
+- The deck parks once it's within about a micrometer of center, and takes up the rest in that tick. That feels like under 0.02 m/s², and isn't in `error`.
 - A jolt fades over about 0.25 s, and the start of a turn over about 1 s. A sustained heave or turn can't be given, and shows in the error.
 - Cues aim to keep each leg 5 cm from its ends, and the deck within 0.45 m of center in surge and sway, 0.6 m in heave, 0.33 rad in roll and pitch, and 0.3 rad in yaw.
 - A tilt is weakened by a share of its own, for roll and pitch alike, which shows in `error` and not in `scale`.

@@ -101,6 +101,7 @@ pub fn Rig.move(edit self, velocity: Axes) -> F64 {
     invariant share <= 1.0
     invariant share == 1.0 or not @has_room_for(velocity)
 
+    // The first try is the whole velocity, bit for bit.
     prove if share == 1.0 { identical(share, 1.0) }
     prove identical(velocity * 1.0, velocity)
     if @after_tick(velocity * share) is some(moved) {
