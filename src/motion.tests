@@ -89,6 +89,18 @@ test "the pilot doesn't notice the tilt begin, even when the push reverses" {
   }
 }
 
+test "a diagonal push tilts the deck no faster than a straight one, and the way that it points" {
+  push = Axes { surge: 2.0, sway: 0.7 }
+  var motion = at_rest
+  _ = motion.step(push)  // The first tick is all jolt.
+  for _ in 0..8 * second {
+    _ = motion.step(push)
+    expect motion.velocity.roll.hypot(motion.velocity.pitch).to_degrees() < 2.5
+    lean = sensation.at_rest(motion.rig.pose)
+    expect (lean.sway.atan2(lean.surge) - push.sway.atan2(push.surge)).abs().to_degrees() < 1.0
+  }
+}
+
 type Pushes = List<(i8, i8, i8, u8)> where it.size <= 4
 
 test "no run of pushes turns the deck fast enough to notice" (pushes: Pushes) {
@@ -129,6 +141,14 @@ test "the pilot doesn't notice the return after a jolt" {
   var motion = at_rest
   _ = motion.hold(only(axis, 1.0), 10)
   motion.expect_unnoticed_return()
+}
+
+test "the return from a turn about all three axes is too slow to notice" {
+  var motion = at_rest
+  _ = motion.hold(Axes { roll: 0.5, pitch: 0.5, yaw: -0.5 }, 50)
+  _ = motion.hold(none, 4 * second)
+  Axes { roll, pitch, yaw, .. } = motion.velocity
+  expect roll.hypot(pitch).hypot(yaw).to_degrees() < 2.5
 }
 
 test "a bump isn't followed by one the other way" {
