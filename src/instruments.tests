@@ -25,7 +25,7 @@ fn cabin_axes(pose: Axes) -> List<Vec3<F64>> {
 
 // How fast the cabin is turning about its own axes, as a tick from `from` arrives at `to`. That's
 // found from how those axes swing between a moment before and a moment after.
-fn gyroscope(from: Axes, to: Axes) -> Vec3<F64> {
+pub fn gyroscope(from: Axes, to: Axes) -> Vec3<F64> {
   moment = 0.01  // of a tick
   now = cabin_axes(to)
   (before, after) = (cabin_axes(to - (to - from) * moment), cabin_axes(to + (to - from) * moment))

@@ -1,5 +1,6 @@
 import random
 import ./axes { Axis }
+import ./instruments
 
 const second = 100  // ticks
 
@@ -13,11 +14,17 @@ fn Motion.hold(edit self, request: Axes?, ticks: Int) -> Delivery {
   @step(request)
 }
 
+// In degrees a second, about whatever axis the cabin is turning.
+fn Motion.turn_rate(self) -> F64 {
+  instruments.gyroscope(@rig.pose - @velocity * tick_seconds, @rig.pose).length().to_degrees()
+}
+
 // Stops the requests, and checks the pose against what a pilot can feel until it's back at center.
 fn Motion.expect_unnoticed_return(edit self) {
   for _ in 0..30 * second {
-    (pose, before) = (@rig.pose, @velocity)
+    (pose, before, turn_before) = (@rig.pose, @velocity, @turn_rate())
     @step_without_bump(none)
+    expect @turn_rate() < max(2.5, turn_before)
     velocity = (@rig.pose - pose) / tick_seconds
     expect (velocity - before).linear().max_abs_component() / tick_seconds < 0.1001
     for axis in [Axis.roll, :pitch, :yaw] {
@@ -109,11 +116,23 @@ test "no run of pushes turns the deck fast enough to notice" (pushes: Pushes) {
     for _ in 0..ticks {
       before = motion.velocity
       _ = motion.step(Axes { surge: F64(surge), sway: F64(sway), heave: F64(heave) } / 8.0)
+      expect motion.turn_rate() < 2.5
       for axis in [Axis.roll, :pitch, :yaw] {
         expect motion.velocity.along(axis).abs().to_degrees() < 2.5
         expect (motion.velocity - before).along(axis).abs() / tick_seconds < 0.0701
       }
     }
+  }
+}
+
+test "a tilt points along its push all the way" {
+  (size, bearing) = (each(0.3, 2.0, 20.0), F64(each(0..18) * 20).to_radians())
+  push = Axes { surge: bearing.cos(), sway: bearing.sin() } * size
+  var motion = at_rest
+  for _ in 0..8 * second {
+    _ = motion.step(push)
+    (lean, asked) = (sensation.at_rest(motion.rig.pose).linear().xy(), push.linear().xy())
+    expect lean.dot(asked) >= lean.length() * asked.length() * F64(1).to_radians().cos()
   }
 }
 
