@@ -4,7 +4,6 @@
 - **What makes a packet late?** The spec doesn't say, and the two ends share no clock. Here a packet is late if one with a higher number has already come from the same sender. One that was delayed but not overtaken still counts.
 - **Who may move the bridge?** Here anyone who can reach the port may, since the spec has no accounts.
 - **Which machine, and which pilot?** The spec gives no sizes, and no limits of perception. README.md's are typical ones. The sensation is the one at the middle of the deck, and the deck boards at center height.
-- **Is the pilot's threshold for each axis, or for all together?** Here it's for each. So a diagonal tilt turns at up to 3.5°/s overall, and leans equally both ways until the smaller angle is reached, before it points along the push. One limit for all axes would mend both, but would make such a tilt slower.
 
 ## Rules that must always hold
 1. No leg is ever too long or too short, or moves too fast.
@@ -23,6 +22,7 @@
 - The deck parks once it's within about a micrometer of center, and takes up the rest in that tick. That feels like under 0.02 m/s², and isn't in `error`.
 - A jolt fades over about 0.25 s, and the start of a turn over about 1 s. A sustained heave or turn can't be given, and shows in the error.
 - Cues aim to keep each leg 5 cm from its ends, and the deck within 0.45 m of center in surge and sway, 0.6 m in heave, 0.33 rad in roll and pitch, and 0.3 rad in yaw.
+- Roll, pitch and yaw share the 2.5°/s, so a tilt builds more slowly while the deck is also returning from a turn.
 - A tilt is weakened by a share of its own, for roll and pitch alike, which shows in `error` and not in `scale`.
 - An acceleration beyond ±10,000 is invalid. A datagram gets no reply if it's over 1,024 bytes, isn't UTF-8, or doesn't begin with one of the four requests' words.
 - If the process stalls, it makes up the missed ticks before it reads another packet.

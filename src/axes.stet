@@ -29,6 +29,8 @@ pub fn Axes.along(self, axis: Axis) -> F64 {
 
 pub fn Axes.linear(self) -> Vec3<F64> { vec3(@surge, @sway, @heave) }
 
+pub fn Axes.angular(self) -> Vec3<F64> { vec3(@roll, @pitch, @yaw) }
+
 pub fn Axes.array(self) -> [F64; 6] { [@surge, @sway, @heave, @roll, @pitch, @yaw] }
 
 pub fn Axes.dot(self, other: Axes) -> F64 {

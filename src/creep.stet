@@ -4,12 +4,18 @@
 // People notice a push from about 0.17 m/s², and a turn from about 2.6°/s. They don't notice a
 // steady speed at all, and a turn that's slowing down only feels as if it's ending.
 import ./axes { Axes, Axis }
+import ./rig { max_deck_speed }
 
 data Limits { speed: F64, acceleration: F64 }
 
+const sliding = Limits { speed: 0.08, acceleration: 0.1 }
+
+// That's 2.5°/s for the whole turn, and 4°/s² on each axis.
+const turning = Limits { speed: 0.043, acceleration: 0.07 }
+
 table limits(axis: Axis) -> Limits {
-  :surge or :sway or :heave => Limits { speed: 0.08, acceleration: 0.1 }
-  :roll or :pitch or :yaw   => Limits { speed: 0.043, acceleration: 0.07 }  // 2.5°/s and 4°/s²
+  :surge or :sway or :heave => sliding
+  :roll or :pitch or :yaw   => turning
 }
 
 // An error in the velocity is corrected over about this many seconds.
@@ -26,15 +32,50 @@ pub fn acceleration(pose: Axes, velocity: Axes, goal: Axes) -> Axes {
     result.is_within(0.1, 0.07)
   }
 
-  Axes.from(axis => {
-    limit = limits(axis)
-    distance = goal.along(axis) - pose.along(axis)
+  wanted = (approach(pose, goal) - velocity) / response_time
 
-    // It starts to slow down at twice its braking distance, so that it doesn't swing past.
-    approach = (distance * limit.acceleration / limit.speed).clamp(-limit.speed, limit.speed)
-    wanted = (approach - velocity.along(axis)) / response_time
-    wanted.clamp(-limit.acceleration, limit.acceleration)
+  // A turn speeds up on all of its axes in step, or one could get ahead and make the whole too
+  // fast. An axis that's braking is never held back, which `stopping_distance` counts on.
+  share = share_within(turning.acceleration, wanted.angular().max_abs_component())
+  in_step = Axes.of(wanted.linear(), wanted.angular() * share)
+  Axes.from(axis => {
+    is_braking = wanted.along(axis) * velocity.along(axis) < 0.0
+    change = if is_braking { wanted.along(axis) } else { in_step.along(axis) }
+    change.clamp(-limits(axis).acceleration, limits(axis).acceleration)
   })
+}
+
+// Returns the velocity to aim for. The pilot feels roll, pitch and yaw as one turn, so they share
+// one top speed, and head straight for the goal.
+fn approach(pose: Axes, goal: Axes) -> Axes {
+  claim if not pose.has_nan() and goal.is_within(10.0, 10.0) { result.is_within(11.0, 11.0) }
+
+  // It starts to slow down at twice its braking distance, so that it doesn't swing past. No real
+  // pose reaches this clamp, which lets the proof rule out an infinity, and so a NaN below.
+  eager = Axes.from(axis => {
+    speed = (goal - pose).along(axis) * limits(axis).acceleration / limits(axis).speed
+    speed.clamp(-max_deck_speed, max_deck_speed)
+  })
+
+  slide = eager.linear().map(speed => speed.clamp(-sliding.speed, sliding.speed))
+  share = share_within(turning.speed, whole_turn(pose, eager))
+  prove 0.0 <= share <= 1.0
+  prove if not pose.has_nan() and goal.is_within(10.0, 10.0) { eager.is_within(10.0, 10.0) }
+  Axes.of(slide, eager.angular() * share)
+}
+
+// The most that the cabin turns at this velocity, whichever way each axis goes. The last term is
+// there because roll and yaw aren't at right angles on a pitched deck.
+fn whole_turn(pose: Axes, velocity: Axes) -> F64 {
+  overlap = (velocity.roll * velocity.yaw * pose.pitch.sin()).abs()
+  (velocity.angular().length_squared() + 2.0 * overlap).sqrt()
+}
+
+// Returns the share of `size` that fits within `limit`.
+fn share_within(limit: F64, size: F64) -> F64 {
+  claim if 0.01 <= limit <= 1.0 { 0.0 <= result <= 1.0 }
+
+  if size > limit { limit / size } else { 1.0 }
 }
 
 // The fastest that creeping itself moves the deck.

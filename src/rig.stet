@@ -14,7 +14,7 @@ pub const max_change_per_tick = 6_000  // 0.6 m/s
 
 // The legs are only measured at each tick, so a whole turn within one would look like no move at
 // all. This rules that out, and is far more than the legs could follow, in m/s or rad/s.
-const max_deck_speed = 10.0
+pub const max_deck_speed = 10.0
 
 const smallest_share = 1.0 / 32_768.0  // If even this much of a move is too much, the deck stops.
 
