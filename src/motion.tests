@@ -170,6 +170,14 @@ test "the return from a turn about all three axes is too slow to notice" {
   expect roll.hypot(pitch).hypot(yaw).to_degrees() < 2.5
 }
 
+test "braking after a jolt along all three axes is too gentle to notice" {
+  var motion = at_rest
+  _ = motion.hold(Axes { surge: 1.0, sway: 1.0, heave: 1.0 }, 10)
+  before = motion.velocity
+  _ = motion.step(none)
+  expect (motion.velocity - before).linear().length() / tick_seconds < 0.17
+}
+
 test "a bump isn't followed by one the other way" {
   var motion = at_rest
   _ = motion.hold(only(each(Axis.surge, :sway, :heave), 1.5), 10)
