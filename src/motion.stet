@@ -39,9 +39,11 @@ pub spec fn Motion.has_stopped_at_center(self) -> Bool {
 // Whether the legs have room for a tick of creeping to center, as softening is meant to ensure.
 pub spec fn Motion.has_room_to_creep(self) -> Bool { @rig.has_room_for(@creeping_toward(Axes {})) }
 
-// Whether one tick's change of velocity is within 0.1 m/s² and 0.07 rad/s², apart from rounding.
+// Whether one tick's change of velocity is within 0.1 m/s² and 0.07 rad/s² on each axis, apart from
+// rounding, and its whole push is under the 0.17 m/s² that people notice.
 pub spec fn is_gentle(before: Axes, after: Axes) -> Bool {
   (after - before).is_within(0.001_000_001, 0.000_700_001)
+    and (after - before).linear().length_squared() < 0.0017 * 0.0017
 }
 
 // With no request, the deck only creeps toward center.
