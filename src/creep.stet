@@ -8,7 +8,8 @@ import ./rig { max_deck_speed }
 
 data Limits { speed: F64, acceleration: F64 }
 
-const sliding = Limits { speed: 0.08, acceleration: 0.1 }
+// These are for each axis, so all three together can push at 0.165 m/s².
+const sliding = Limits { speed: 0.08, acceleration: 0.095 }
 
 // That's 2.5°/s for the whole turn, and 4°/s² on each axis.
 const turning = Limits { speed: 0.043, acceleration: 0.07 }
@@ -23,13 +24,13 @@ const response_time = 0.1
 
 // Returns the acceleration that takes the deck toward resting at `goal`.
 pub fn acceleration(pose: Axes, velocity: Axes, goal: Axes) -> Axes {
-  // It's never more than 0.1 m/s² or 0.07 rad/s², however far or fast the deck has gone.
-  claim not (result.surge.abs() > 0.1 or result.sway.abs() > 0.1 or result.heave.abs() > 0.1)
+  // It's never more than 0.095 m/s² or 0.07 rad/s², however far or fast the deck has gone.
+  claim not (result.surge.abs() > 0.095 or result.sway.abs() > 0.095 or result.heave.abs() > 0.095)
   claim not (result.roll.abs() > 0.07 or result.pitch.abs() > 0.07 or result.yaw.abs() > 0.07)
 
   // And it's a number on every axis, if it was given numbers.
   claim if not pose.has_nan() and velocity.is_within(10.0, 10.0) and goal.is_within(10.0, 10.0) {
-    result.is_within(0.1, 0.07)
+    result.is_within(0.095, 0.07)
   }
 
   wanted = (approach(pose, goal) - velocity) / response_time

@@ -274,10 +274,10 @@ test "a hard jolt leaves room for the tilt that follows it" {
 
 test "a move that the rig cuts short shows in the scale and the error" {
   // Softening never lets the deck get this fast.
-  var motion = Motion { velocity: Axes { heave: 1.001 } }
+  var motion = Motion { velocity: Axes { heave: 1.00095 } }
   Delivery { error, scale } = motion.step(none)
   expect scale == 0.5 and motion.rig.pose.heave.is_near(0.005, 1e-12)
-  expect error.is_near(Axes { heave: 50.1 }, 1e-9)
+  expect error.is_near(Axes { heave: 50.095 }, 1e-9)
 }
 
 test "a jolt fades out as it uses up the legs' travel" {
