@@ -55,6 +55,21 @@ test "a cue's reply says what came of that cue" {
   })
 }
 
+// Sends the datagrams with no time between them, and returns as many replies.
+fn send_burst(datagrams: [Text]) -> List<Text> {
+  tasks.map(datagrams, datagram => send("sim", datagram))
+}
+
+test "a cue that's replaced before its tick is told that the pilot didn't feel it" {
+  with_server(() => {
+    _ = send("sim", "detach 1")
+    replies = send_burst(["cue 2 0 0 -5 0 0 0", "cue 3 0 0 0 0 0 0"])
+    expect replies[0].starts_with("ok 2 ") and field(replies[0], "pose") == zeros
+    expect numbers(replies[0], "error") == [0.0, 0.0, -5.0, 0.0, 0.0, 0.0]
+    expect replies[1].starts_with("ok 3 ") and field(replies[1], "error") == zeros
+  })
+}
+
 test "silence settles the platform, and then the bridge can attach" {
   with_server(() => {
     _ = send("sim", "detach 1")
