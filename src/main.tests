@@ -1,6 +1,9 @@
 // These tests run the real main on a simulated network and clock.
+import random
 import tasks
 import server/scenarios { checkpoint, send_sigterm, udp_connect_to, wait, write_bytes }
+import ./axes { Axes }
+import ./instruments
 
 with scenarios
 
@@ -67,6 +70,31 @@ test "a cue that's replaced before its tick is told that the pilot didn't feel i
     expect replies[0].starts_with("ok 2 ") and field(replies[0], "pose") == zeros
     expect numbers(replies[0], "error") == [0.0, 0.0, -5.0, 0.0, 0.0, 0.0]
     expect replies[1].starts_with("ok 3 ") and field(replies[1], "error") == zeros
+  })
+}
+
+fn axes_in(reply: Str, name: Str) -> Axes {
+  values = numbers(reply, name)
+  Axes.from(axis => values[Int(axis)])
+}
+
+test "however many cues share a tick, each one's error is that cue less what the pilot felt" {
+  (count, size) = (each(1, 2, 3, 8), each(0.5, 5.0, 500.0))
+  var rng = random.new(count)
+  cues = List.filled_by(count, _ => Axes.from(_ => size * (rng.float() * 2.0 - 1.0)))
+  requests = List.filled_by(count, at => {
+    "cue {at + 2} {cues[at].array().map(value => "{value}").join(" ")}"
+  })
+
+  with_server(() => {
+    _ = send("sim", "detach 1")
+    for at, reply in send_burst(requests) {
+      expect reply.starts_with("ok {at + 2} ")
+
+      // The deck starts from rest. Its pose is rounded to a micrometer, which is 0.005 m/s².
+      felt = instruments.felt(Axes {}, Axes {}, axes_in(reply, "pose"))
+      expect axes_in(reply, "error").is_near(cues[at] - felt, 0.006)
+    }
   })
 }
 

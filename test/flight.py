@@ -81,15 +81,20 @@ def fly(link):
 
 
 def burst(link):
-    """Cues that arrive within one tick are each answered, in order, with that tick's report."""
-    sent = [next(numbers) for _ in range(20)]
-    for number in sent:
-        link.send(f"cue {number} 0 0 {number % 5 - 2} 0 0 0".encode())
+    """Cues that arrive within one tick are each answered, in order, with that tick's report. Only
+    their errors differ, and by just as much as the cues do."""
+    heaves = {next(numbers): at % 5 - 2 for at in range(20)}
+    for number, heave in heaves.items():
+        link.send(f"cue {number} 0 0 {heave} 0 0 0".encode())
     reports = {}
-    for number in sent:
-        verdict, answered, tick, *report = link.recv(1024).decode().split()
+    for number, heave in heaves.items():
+        verdict, answered, *fields = link.recv(1024).decode().split()
         assert (verdict, answered) == ("ok", str(number)), (verdict, answered, number)
-        assert reports.setdefault(tick, report) == report
+        report = dict(field.split("=") for field in fields)
+        errors = report.pop("error").split(",")
+        felt_heave = heave - float(errors.pop(2))
+        first = reports.setdefault(report["tick"], (report, errors, felt_heave))
+        assert first[:2] == (report, errors) and abs(first[2] - felt_heave) < 1.1e-6, fields
 
 
 def flood(seconds, requests):
