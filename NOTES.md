@@ -16,7 +16,7 @@
 
 ## Other rules
 - One sender streams at a time. Another may take over once that one's last cue has run out, even while the platform is settling.
-- If several cues arrive within one tick, only the last is played, and all get that tick's report.
+- If several cues arrive within one tick, only the last is played. All get that tick's report, but each with its own error.
 - A refused packet uses up its number, except for `too_many_senders`. An invalid one doesn't.
 - `attach` doesn't bring the platform home. Stop the stream or send exact zeros, and wait, which can take about 20 s.
 - The deck parks once it's within about a micrometer of center, and takes up the rest in that tick. That feels like under 0.02 m/s², and isn't in `error`.

@@ -3,6 +3,7 @@ import cli
 import net
 import serving
 import tasks
+import ./axes { Axes }
 import ./protocol
 import ./rig { tick_time }
 import ./senders { Sequence }
@@ -25,7 +26,7 @@ type Server {
   socket: net.Socket,
   station: Station = Station(),
   // A cue is answered after the next tick, so that its reply can say what came of it.
-  unanswered: List<(net.Peer, Sequence)> = [],
+  unanswered: List<(net.Peer, Sequence, Axes)> = [],
 }
 
 // Runs until it's canceled. One task does everything, so a tick never sees half of a command.
@@ -44,7 +45,7 @@ fn Server.run(edit self) {
 
 fn Server.tick(edit self) {
   @station.tick()
-  for (peer, sequence) in @unanswered { @send(peer, protocol.ok(sequence, @station)) }
+  for (peer, sequence, cue) in @unanswered { @send(peer, protocol.cue_ok(sequence, cue, @station)) }
   @unanswered.clear()
 }
 
@@ -64,7 +65,7 @@ fn Server.handle(edit self, peer: net.Peer, datagram: [u8]) {
     none => {}
     some(:status) => @send(peer, protocol.ok(@station.senders.last_sequence(sender), @station))
     some(:numbered(sequence, command)) => match @station.receive(sender, sequence, command) {
-      :accepted if command is :cue(_) => @unanswered.push((peer, sequence))
+      :accepted if command is :cue(cue) => @unanswered.push((peer, sequence, cue))
       :accepted => @send(peer, protocol.ok(sequence, @station))
       :refused(refusal) => @send(peer, protocol.refused(sequence, refusal, @station))
       :ignored => {}

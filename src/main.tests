@@ -2,7 +2,6 @@
 import random
 import tasks
 import server/scenarios { checkpoint, send_sigterm, udp_connect_to, wait, write_bytes }
-import ./axes { Axes }
 import ./instruments
 
 with scenarios

@@ -18,9 +18,12 @@ pub const at_rest = Motion {}
 
 // What came of one tick.
 pub data Delivery {
-  error: Axes = Axes {},  // the sensation requested, less the one delivered
-  scale: F64 = 1.0,       // the share of the jolt that the legs had room for
+  request: Axes = Axes {},  // which is zeros in silence
+  felt: Axes = Axes {},
+  scale: F64 = 1.0,  // the share of the jolt that the legs had room for
 }
+
+pub fn Delivery.error(self) -> Axes { @request - @felt }
 
 // Whether the deck is at center to the micrometer, and isn't just passing through.
 pub fn Motion.is_at_rest(self) -> Bool {
@@ -54,10 +57,8 @@ pub fn Motion.step(edit self, request: Axes?) -> Delivery {
   claim @rig.pose == old @rig.pose + @velocity * tick_seconds
 
   // The error comes from that move, and not from the plan. Silence asks for zeros.
-  claim identical(
-    result.error,
-    (request else Axes {}) - sensation.felt(old @rig.pose, old @velocity, @velocity),
-  )
+  claim identical(result.felt, sensation.felt(old @rig.pose, old @velocity, @velocity))
+  claim identical(result.error(), (request else Axes {}) - result.felt)
 
   // The rig can weaken the plan further, but only as a whole, and `scale` counts both shares.
   claim {
@@ -79,7 +80,8 @@ pub fn Motion.step(edit self, request: Axes?) -> Delivery {
   kept = @rig.move(velocity)
   @velocity = if kept > 0.0 { velocity * kept } else { Axes {} }
   Delivery {
-    error: (request else Axes {}) - sensation.felt(pose, before, @velocity),
+    request: request else Axes {},
+    felt: sensation.felt(pose, before, @velocity),
     scale: softened * kept,
   }
 }

@@ -58,9 +58,9 @@ test "a brief jolt is given by moving, with hardly any tilt" {
   axis = each(Axis.surge, :sway, :heave)
   request = only(axis, each(1.0, -1.0))
   var motion = at_rest
-  expect motion.step(request) == Delivery {}
+  expect motion.step(request) == Delivery { request, felt: request }
 
-  expect motion.hold(request, 9).error.is_near(Axes {}, 0.45)
+  expect motion.hold(request, 9).error().is_near(Axes {}, 0.45)
   expect motion.rig.pose.along(axis) * request.along(axis) > 0.004
   for _ in 0..2 * second {
     _ = motion.step(Axes {})
@@ -71,15 +71,15 @@ test "a brief jolt is given by moving, with hardly any tilt" {
 test "the start of a turn is given by turning" {
   axis = each(Axis.roll, :pitch, :yaw)
   var motion = at_rest
-  expect motion.step(only(axis, 0.4)).error.is_near(Axes {}, 1e-9)
-  expect motion.hold(only(axis, 0.4), 20).error.is_near(Axes {}, 0.2)
+  expect motion.step(only(axis, 0.4)).error().is_near(Axes {}, 1e-9)
+  expect motion.hold(only(axis, 0.4), 20).error().is_near(Axes {}, 0.2)
   expect motion.velocity.along(axis).to_degrees() > 3.0
 }
 
 test "a sustained push is given by tilting, from center" {
   request = each(Axes { surge: 1.0 }, Axes { sway: 1.0 }, Axes { surge: -1.0, sway: 0.5 })
   var motion = at_rest
-  error = motion.hold(request, 20 * second).error
+  error = motion.hold(request, 20 * second).error()
   expect error.surge.abs() < 1e-4 and error.sway.abs() < 1e-4
   expect motion.rig.pose.linear().length() < 1e-4
   expect sensation.at_rest(motion.rig.pose).is_near(request - error, 1e-4)
@@ -140,19 +140,19 @@ test "a push that comes back after a silence is a jolt again" {
   var motion = at_rest
   _ = motion.hold(Axes { heave: -1.0 }, 5 * second)
   _ = motion.hold(none, 3 * second)
-  expect motion.step(Axes { heave: -1.0 }).error.is_near(Axes {}, 0.11)
+  expect motion.step(Axes { heave: -1.0 }).error().is_near(Axes {}, 0.11)
 }
 
 test "a sustained heave can't be given, and the error says so" {
   var motion = at_rest
-  expect motion.hold(Axes { heave: -1.0 }, 20 * second).error.is_near(Axes { heave: -1.0 }, 1e-4)
+  expect motion.hold(Axes { heave: -1.0 }, 20 * second).error().is_near(Axes { heave: -1.0 }, 1e-4)
 }
 
 test "a buffet is felt on top of a sustained heave" {
   var motion = at_rest
   _ = motion.hold(Axes { heave: -1.0 }, 20 * second)
   buffet = each(0.5, -0.5)
-  expect motion.step(Axes { heave: buffet - 1.0 }).error.is_near(Axes { heave: -1.0 }, 1e-4)
+  expect motion.step(Axes { heave: buffet - 1.0 }).error().is_near(Axes { heave: -1.0 }, 1e-4)
 }
 
 test "the pilot doesn't notice the return after a jolt" {
@@ -181,7 +181,7 @@ test "braking after a jolt along all three axes is too gentle to notice" {
 test "a bump isn't followed by one the other way" {
   var motion = at_rest
   _ = motion.hold(only(each(Axis.surge, :sway, :heave), 1.5), 10)
-  for _ in 0..20 * second { expect motion.step(Axes {}).error.is_near(Axes {}, 0.11) }
+  for _ in 0..20 * second { expect motion.step(Axes {}).error().is_near(Axes {}, 0.11) }
   expect motion.rig.legs == rig.centered_legs
 }
 
@@ -189,16 +189,16 @@ test "the end of a push is a jolt, unless the requests just stop" {
   var motion = at_rest
   _ = motion.hold(Axes { surge: 1.0 }, 20 * second)
   var cut = copy motion
-  expect cut.step(Axes {}).error.surge.abs() < 1e-4
+  expect cut.step(Axes {}).error().surge.abs() < 1e-4
   motion.expect_unnoticed_return()
 }
 
 test "a jolt that's too strong is scaled alike on every axis" {
   request = Axes { surge: 30.0, sway: -12.0, heave: 20.0, roll: 3.0, pitch: -6.0, yaw: 9.0 }
   var motion = at_rest
-  Delivery { error, scale } = motion.step(request)
+  Delivery { felt, scale, .. } = motion.step(request)
   expect 0.1 < scale < 0.5
-  expect (request - error).is_near(request * scale, 0.01)
+  expect felt.is_near(request * scale, 0.01)
 }
 
 // Checks that what a sudden jolt adds to the pilot's sensation is that jolt, times the scale that's
@@ -206,7 +206,7 @@ test "a jolt that's too strong is scaled alike on every axis" {
 fn Motion.expect_direction_kept(self, jolt: Axes) -> F64 {
   fresh = Motion { ..self, washout: Washout() }
   (with_jolt, without) = (fresh.after_step(jolt).1, fresh.after_step(none).1)
-  added = jolt - with_jolt.error + without.error
+  added = jolt - with_jolt.error() + without.error()
   wanted = jolt * with_jolt.scale
 
   // The cabin's axes turn a little during the tick, which only shows in the angular part.
@@ -261,7 +261,7 @@ test "a tilt that's weakened for want of room keeps its direction to within a de
 test "a push that's too strong gets the steepest tilt, in its own direction" {
   request = Axes { surge: -8.0, sway: 6.0 }
   var motion = at_rest
-  felt = request - motion.hold(request, 30 * second).error
+  felt = request - motion.hold(request, 30 * second).error()
   expect felt.surge.is_near(-0.8 * 2.538, 0.001) and felt.sway.is_near(0.6 * 2.538, 0.001)
 }
 
@@ -275,9 +275,9 @@ test "a hard jolt leaves room for the tilt that follows it" {
 test "a move that the rig cuts short shows in the scale and the error" {
   // Softening never lets the deck get this fast.
   var motion = Motion { velocity: Axes { heave: 1.00095 } }
-  Delivery { error, scale } = motion.step(none)
-  expect scale == 0.5 and motion.rig.pose.heave.is_near(0.005, 1e-12)
-  expect error.is_near(Axes { heave: 50.095 }, 1e-9)
+  delivery = motion.step(none)
+  expect delivery.scale == 0.5 and motion.rig.pose.heave.is_near(0.005, 1e-12)
+  expect delivery.error().is_near(Axes { heave: 50.095 }, 1e-9)
 }
 
 test "a jolt fades out as it uses up the legs' travel" {

@@ -25,7 +25,10 @@ pub type Platform {
   claim if @state is :boarding | :parked { @motion.velocity == Axes {} }
   claim if @state is :boarding | :parked { @motion.rig.legs == centered_legs }
   // A deck that's level and still feels like nothing, and nothing is being asked of it.
-  claim if @state is :boarding | :parked { @delivery == Delivery { error: Axes {}, scale: 1.0 } }
+  claim if @state is :boarding | :parked {
+    @delivery == Delivery { request: Axes {}, felt: Axes {}, scale: 1.0 }
+  }
+
   // A cue is never held for more than a quarter of a second.
   claim if @state is :cueing(_, ticks_left) { 1 <= ticks_left <= 25 }
 

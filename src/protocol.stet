@@ -1,5 +1,6 @@
 // The text of requests and replies. Each is one datagram, and README.md describes them.
 import ./axes { Axes }
+import ./motion { Delivery }
 import ./platform { Command, State }
 import ./rig
 import ./senders { Sequence }
@@ -51,10 +52,17 @@ fn acceleration(word: Str) -> F64 fails Mistake {
   number
 }
 
-pub fn ok(sequence: Int, station: Station) -> Text { "ok {sequence} {report(station)}\n" }
+pub fn ok(sequence: Int, station: Station) -> Text {
+  "ok {sequence} {report(station, station.platform.delivery)}\n"
+}
+
+// A later cue may have replaced this one before the tick, so its error comes from its own request.
+pub fn cue_ok(sequence: Sequence, request: Axes, station: Station) -> Text {
+  "ok {sequence} {report(station, Delivery { ..station.platform.delivery, request })}\n"
+}
 
 pub fn refused(sequence: Sequence, refusal: Refusal, station: Station) -> Text {
-  "refused {sequence} reason={reason(refusal)} {report(station)}\n"
+  "refused {sequence} reason={reason(refusal)} {report(station, station.platform.delivery)}\n"
 }
 
 pub fn invalid(mistake: Mistake) -> Text { "invalid {mistake.advice}\n" }
@@ -73,14 +81,14 @@ table state_name(state: State) -> Str {
   :settling     => "settling"
 }
 
-fn report(station: Station) -> Text {
-  (deck, delivery) = (station.platform.motion.rig, station.platform.delivery)
+fn report(station: Station, delivery: Delivery) -> Text {
+  deck = station.platform.motion.rig
   fields = [
     "tick={station.ticks}",
     "state={state_name(station.platform.state)}",
     "pose={decimals(deck.pose.array())}",
     "legs={decimals(deck.legs.map(rig.meters))}",
-    "error={decimals(delivery.error.array())}",
+    "error={decimals(delivery.error().array())}",
     "scale={decimal(delivery.scale)}",
   ]
   fields.join(" ")
