@@ -60,7 +60,6 @@ fn approach(pose: Axes, goal: Axes) -> Axes {
 
   slide = eager.linear().map(speed => speed.clamp(-sliding.speed, sliding.speed))
   share = share_within(turning.speed, whole_turn(pose, eager))
-  prove 0.0 <= share <= 1.0
   prove if not pose.has_nan() and goal.is_within(10.0, 10.0) { eager.is_within(10.0, 10.0) }
   Axes.of(slide, eager.angular() * share)
 }

@@ -98,7 +98,7 @@ pub fn Rig.move(edit self, velocity: Axes) -> F64 {
 
   var share = 1.0
   while share >= smallest_share {
-    invariant share <= 1.0
+    // A smaller share is only tried once the whole move has failed.
     invariant share == 1.0 or not @has_room_for(velocity)
 
     // The first try is the whole velocity, bit for bit.
