@@ -30,15 +30,31 @@ fn numbers(reply: Str, name: Str) -> List<F64> {
   field(reply, name).split(',').map(word => word.to_float() else panic("{name} isn't numbers"))
 }
 
-test "the platform starts at center, and refuses motion until the bridge is detached" {
+test "the platform starts at center, and tells a cue at the bridge that none of it was felt" {
   with_server(() => {
-    reply = send("sim", "cue 1 2 0 0 0 0 0\n")
-    rest = "state=boarding pose={zeros} legs={centered} error={zeros} scale=1.000000"
-    expect reply == "refused 1 reason=bridge_attached tick={field(reply, "tick")} {rest}\n"
-    expect send("sim", "status").ends_with("{rest}\n")
+    reply = send("sim", "cue 1 2 0 -1 0 0 0.1\n")
+    start = "refused 1 reason=bridge_attached tick={field(reply, "tick")}"
+    deck = "state=boarding pose={zeros} legs={centered}"
+    whole = "2.000000,0.000000,-1.000000,0.000000,0.000000,0.100000"
+    expect reply == "{start} {deck} error={whole} scale=1.000000\n"
 
-    detached = send("sim", "detach 2")
-    expect detached.starts_with("ok 2 tick=") and field(detached, "state") == "parked"
+    status = send("sim", "status")
+    expect status == "ok 1 tick={field(status, "tick")} {deck} error={zeros} scale=1.000000\n"
+    expect send("sim", "cue 1 2 0 -1 0 0 0.1") == ""
+
+    largest = send("sim", "cue 2 -10000 0 0 0 0 10000")
+    expect largest.starts_with("refused 2 reason=bridge_attached ")
+    expect field(largest, "error")
+      == "-10000.000000,0.000000,0.000000,0.000000,0.000000,10000.000000"
+    nothing = send("sim", "cue 3 0 0 0 0 0 0")
+    expect nothing.starts_with("refused 3 ") and field(nothing, "error") == zeros
+
+    detached = send("sim", "detach 4")
+    expect detached.starts_with("ok 4 tick=") and field(detached, "state") == "parked"
+    expect field(detached, "error") == zeros
+    wait(500ms)
+    later = send("sim", "status")
+    expect field(later, "state") == "parked" and field(later, "pose") == zeros
   })
 }
 
@@ -94,6 +110,25 @@ test "however many cues share a tick, each one's error is that cue less what the
       felt = instruments.felt(Axes {}, Axes {}, axes_in(reply, "pose"))
       expect axes_in(reply, "error").is_near(cues[at] - felt, 0.006)
     }
+  })
+}
+
+test "a cue that's refused as busy gets its own error, and leaves the stream's alone" {
+  with_server(() => {
+    udp_connect_to("other", 8090)
+    _ = send("sim", "detach 1")
+    for number in 2..802 { _ = send("sim", "cue {number} 2 0 0 0 0 0") }
+    leaning = Axes { heave: -0.21 }  // A tilt takes a little weight off the seat.
+    expect axes_in(send("sim", "cue 802 2 0 0 0 0 0"), "error").is_near(leaning, 0.02)
+
+    busy = send("other", "cue 1 0 1 0 0 0 0")
+    expect busy.starts_with("refused 1 reason=busy ")
+    expect axes_in(busy, "error").is_near(Axes { surge: -2.0, sway: 1.0, heave: -0.21 }, 0.02)
+    expect axes_in(send("sim", "cue 803 2 0 0 0 0 0"), "error").is_near(leaning, 0.02)
+
+    moving = send("other", "attach 2")
+    expect moving.starts_with("refused 2 reason=still_moving ")
+    expect axes_in(moving, "error").is_near(leaning, 0.02)
   })
 }
 
