@@ -2,6 +2,7 @@
 import random
 import tasks
 import server/scenarios { checkpoint, send_sigterm, udp_connect_to, wait, write_bytes }
+import ./axes { Axes }
 import ./instruments
 
 with scenarios
@@ -93,13 +94,15 @@ fn axes_in(reply: Str, name: Str) -> Axes {
   Axes.from(axis => values[Int(axis)])
 }
 
+fn cue_request(number: Int, cue: Axes) -> Text {
+  "cue {number} {cue.array().map(value => "{value}").join(" ")}"
+}
+
 test "however many cues share a tick, each one's error is that cue less what the pilot felt" {
   (count, size) = (each(1, 2, 3, 8), each(0.5, 5.0, 500.0))
   var rng = random.new(count)
   cues = List.filled_by(count, _ => Axes.from(_ => size * (rng.float() * 2.0 - 1.0)))
-  requests = List.filled_by(count, at => {
-    "cue {at + 2} {cues[at].array().map(value => "{value}").join(" ")}"
-  })
+  requests = List.filled_by(count, at => cue_request(at + 2, cues[at]))
 
   with_server(() => {
     _ = send("sim", "detach 1")
@@ -130,6 +133,104 @@ test "a cue that's refused as busy gets its own error, and leaves the stream's a
     expect moving.starts_with("refused 2 reason=still_moving ")
     expect axes_in(moving, "error").is_near(leaning, 0.02)
   })
+}
+
+type Sender = ann | bob | cy
+type Packet = cue([i8; 6]) | attach | detach | status
+
+// A sender sends some packets, each once the last is answered, and then all are silent for a while.
+data Turn { sender: Sender, packets: Packets, silent_ticks: Pause = 0 }
+type Packets = List<Packet> where it.size <= 6
+type Pause = Int where 0 <= it <= 32
+type Turns = List<Turn> where it.size <= 8
+
+data Exchange { cue: Axes? = none, reply: Text }
+
+fn Exchange.tick(self) -> Int {
+  field(@reply, "tick").to_int() else panic("tick isn't a number")
+}
+
+fn exchange(sender: Sender, number: Int, packet: Packet) -> Exchange {
+  match packet {
+    :cue(values) => {
+      cue = Axes.from(axis => F64(values[Int(axis)]) / 8.0)
+      Exchange { cue, reply: send(sender.name, cue_request(number, cue)) }
+    }
+    :attach => Exchange { reply: send(sender.name, "attach {number}") }
+    :detach => Exchange { reply: send(sender.name, "detach {number}") }
+    :status => Exchange { reply: send(sender.name, "status") }
+  }
+}
+
+fn take_turns(turns: [Turn]) -> List<Exchange> {
+  for sender in Sender.all { udp_connect_to(sender.name, 8090) }
+  wait(30ms)  // The watcher needs a start, since it takes three poses to read the instruments.
+  var sent = List<Exchange>()
+  for turn in turns {
+    for packet in turn.packets { sent.push(exchange(turn.sender, sent.size + 1, packet)) }
+    wait(10ms * turn.silent_ticks)
+  }
+
+  sent
+}
+
+// Asks for the status at least once in every tick, for longer than the turns can take.
+fn watch(turns: [Turn]) -> List<Exchange> {
+  ticks = 10 + turns.sum(turn => 2 * turn.packets.size + turn.silent_ticks + 1)
+  var watched: List<Exchange> = [Exchange { reply: send("sim", "status") }]
+  while watched[watched.size - 1].tick() < watched[0].tick() + ticks {
+    wait(4ms)
+    watched.push(Exchange { reply: send("sim", "status") })
+  }
+
+  watched
+}
+
+// A reply's error is its own cue, or if it has none the cue that's playing, less what the
+// instruments read from the watcher's poses. Returns the reasons that cues were refused for.
+fn check_every_error(turns: [Turn]) -> Set<Text> {
+  (sent, watched) = tasks.all(() => take_turns(turns), () => watch(turns))
+  reports = Map.of(watched, seen => (seen.tick(), seen.reply))
+  var playing = Map<Int, Axes>(), reasons = Set<Text>()
+  for one in sent {
+    cue = one.cue else continue
+    if one.reply.starts_with("ok ") {
+      for tick in one.tick()..one.tick() + 25 { playing[tick] = cue }
+    } else {
+      reasons.add(field(one.reply, "reason"))
+    }
+  }
+
+  for one in sent + watched.filter(seen => seen.tick() >= watched[0].tick() + 2) {
+    recent = [2, 1, 0].map(ago => reports.get(one.tick() - ago) else panic("a tick was missed"))
+    expect field(one.reply, "scale") == field(recent[2], "scale")
+
+    // Poses are rounded to a micrometer, which can be 0.02 m/s² along each of three axes.
+    poses = recent.map(report => axes_in(report, "pose"))
+    felt = instruments.felt(poses[0], poses[1], poses[2])
+    asked = one.cue else playing.get(one.tick()) else Axes {}
+    expect axes_in(one.reply, "error").is_near(asked - felt, 0.04)
+  }
+
+  reasons
+}
+
+test "every reply has its own error, at the bridge, in another's flight and on taking over" {
+  (tumble, dive) = (Packet.cue([24, -16, 8, 4, -6, 5]), Packet.cue([-127, 90, -100, -60, 80, 127]))
+  turns = [
+    Turn { sender: :ann, packets: [tumble, :attach, :detach, dive, dive] },
+    Turn { sender: :bob, packets: [tumble, :status, :attach, :detach, dive], silent_ticks: 30 },
+    Turn { sender: :bob, packets: [:attach, tumble], silent_ticks: 3 },
+    Turn { sender: :ann, packets: [dive, :status], silent_ticks: 30 },
+  ]
+  with_server(() => {
+    expect check_every_error(turns) == Set.of(["bridge_attached", "busy"])
+  })
+}
+
+test "every reply has its own error, whoever sends what" (is_detached: Bool, turns: Turns) {
+  opening = Turn { sender: :ann, packets: [if is_detached { :detach } else { :status }] }
+  with_server(() => { _ = check_every_error([opening] + turns) })
 }
 
 test "silence settles the platform, and then the bridge can attach" {
