@@ -4,7 +4,6 @@
 - **What makes a packet late?** The spec doesn't say, and the two ends share no clock. Here a packet is late if one with a higher number has already come from the same sender. One that was delayed but not overtaken still counts. So a cue that waited out a 5 s stall of the server is played, and a delayed `detach` takes the bridge away even after someone else's `attach`. Ruling that out would need each request to quote a recent `tick`.
 - **Who may move the bridge?** Here anyone who can reach the port may, since the spec has no accounts. One host can also fill the table of 10,000 senders in a few seconds, and then a newcomer's `attach` is refused for two minutes, or for as long as that host keeps it up.
 - **Should a sender's number expire?** Here it doesn't until the table is full. So a simulator that restarts on the same port and counts from 1 gets no replies, unless it first asks `status` where to go on from. Expiry would mend that, but let a very old duplicate through.
-- **Should a refused cue's `error` be that whole cue?** Here a refusal reports the latest tick, as `status` does. So at the bridge it says `error=0`, and only `refused` shows that nothing was felt.
 - **Are the washout's false cues acceptable?** Both show in `error`. A jolt is a change from the recent average, so after a heave of -15 m/s² for 0.1 s, a steady -1 is felt as +1 for about 0.4 s. And a turn leaves the deck leaning: a roll of 0.4 rad/s² for 1 s is followed by up to 3 m/s² sideways, which takes 10 s to go. Smaller jolts and turns would lessen both.
 - **Which machine, and which pilot?** The spec gives no sizes, and no limits of perception. README.md's are typical ones. The sensation is the one at the middle of the deck, and the deck boards at center height.
 
@@ -16,6 +15,8 @@
 5. If my stream stops, the platform comes to rest at center, with no jolt.
 6. The pilot doesn't notice the platform tilting or creeping back to center.
 7. A reply tells me the truth about the pose, and about what the pilot didn't get to feel.
+8. The reply to my cue tells me how much of that cue the pilot didn't feel, whether or not it was played.
+9. A refused cue never moves the platform, then or later.
 
 ## Other rules
 - One sender streams at a time. Another may take over once that one's last cue has run out, even while the platform is settling.

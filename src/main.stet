@@ -3,7 +3,7 @@ import cli
 import net
 import serving
 import tasks
-import ./axes { Axes }
+import ./platform { Command }
 import ./protocol
 import ./rig { tick_time }
 import ./senders { Sequence }
@@ -25,8 +25,8 @@ SocketFailed is Shown {
 type Server {
   socket: net.Socket,
   station: Station = Station(),
-  // A cue is answered after the next tick, so that its reply can say what came of it.
-  unanswered: List<(net.Peer, Sequence, Axes)> = [],
+  // An accepted cue is answered after the next tick, so that its reply can say what came of it.
+  unanswered: List<(net.Peer, Sequence, Command)> = [],
 }
 
 // Runs until it's canceled. One task does everything, so a tick never sees half of a command.
@@ -45,7 +45,10 @@ fn Server.run(edit self) {
 
 fn Server.tick(edit self) {
   @station.tick()
-  for (peer, sequence, cue) in @unanswered { @send(peer, protocol.cue_ok(sequence, cue, @station)) }
+  for (peer, sequence, cue) in @unanswered {
+    @send(peer, protocol.accepted(sequence, cue, @station))
+  }
+
   @unanswered.clear()
 }
 
@@ -63,11 +66,11 @@ fn Server.handle(edit self, peer: net.Peer, datagram: [u8]) {
   request = protocol.parse(datagram) catch mistake { return @send(peer, protocol.invalid(mistake)) }
   match request {
     none => {}
-    some(:status) => @send(peer, protocol.ok(@station.senders.last_sequence(sender), @station))
+    some(:status) => @send(peer, protocol.status(@station.senders.last_sequence(sender), @station))
     some(:numbered(sequence, command)) => match @station.receive(sender, sequence, command) {
-      :accepted if command is :cue(cue) => @unanswered.push((peer, sequence, cue))
-      :accepted => @send(peer, protocol.ok(sequence, @station))
-      :refused(refusal) => @send(peer, protocol.refused(sequence, refusal, @station))
+      :accepted if command is :cue(_) => @unanswered.push((peer, sequence, command))
+      :accepted => @send(peer, protocol.accepted(sequence, command, @station))
+      :refused(refusal) => @send(peer, protocol.refused(sequence, command, refusal, @station))
       :ignored => {}
     }
   }

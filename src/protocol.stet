@@ -1,7 +1,7 @@
 // The text of requests and replies. Each is one datagram, and README.md describes them.
 import ./axes { Axes }
 import ./motion { Delivery }
-import ./platform { Command, State }
+import ./platform { Command, Platform, State }
 import ./rig
 import ./senders { Sequence }
 import ./station { Refusal, Station }
@@ -52,17 +52,31 @@ fn acceleration(word: Str) -> F64 fails Mistake {
   number
 }
 
-pub fn ok(sequence: Int, station: Station) -> Text {
-  "ok {sequence} {report(station, station.platform.delivery)}\n"
+pub fn status(last_sequence: Int, station: Station) -> Text {
+  "ok {last_sequence} {report(station, station.platform.delivery)}\n"
 }
 
-// A later cue may have replaced this one before the tick, so its error comes from its own request.
-pub fn cue_ok(sequence: Sequence, request: Axes, station: Station) -> Text {
-  "ok {sequence} {report(station, Delivery { ..station.platform.delivery, request })}\n"
+pub fn accepted(sequence: Sequence, command: Command, station: Station) -> Text {
+  "ok {sequence} {report(station, delivery_for(command, station.platform))}\n"
 }
 
-pub fn refused(sequence: Sequence, refusal: Refusal, station: Station) -> Text {
-  "refused {sequence} reason={reason(refusal)} {report(station, station.platform.delivery)}\n"
+pub fn refused(sequence: Sequence, command: Command, refusal: Refusal, station: Station) -> Text {
+  delivery = delivery_for(command, station.platform)
+  "refused {sequence} reason={reason(refusal)} {report(station, delivery)}\n"
+}
+
+// The latest tick may not have played this cue, which could have been refused or replaced. So a
+// cue's error always comes from its own request.
+fn delivery_for(command: Command, platform: Platform) -> Delivery {
+  // None of a cue is felt at the bridge.
+  claim if command is :cue(asked) and platform.state is :boarding and not asked.has_nan() {
+    result.error() == asked
+  }
+
+  match command {
+    :cue(request) => Delivery { ..platform.delivery, request }
+    :attach | :detach => platform.delivery
+  }
 }
 
 pub fn invalid(mistake: Mistake) -> Text { "invalid {mistake.advice}\n" }

@@ -26,7 +26,7 @@ test "a refusal gives its own reason" {
     (Refusal.busy, "busy"),
     (Refusal.too_many_senders, "too_many_senders"),
   )
-  expect refused(7, refusal, Station()).starts_with("refused 7 reason={word} tick=0 ")
+  expect refused(7, :attach, refusal, Station()).starts_with("refused 7 reason={word} tick=0 ")
 }
 
 // Whether the reply's field has these numbers, to within `tolerance`.
@@ -35,6 +35,22 @@ fn says(reply: Str, name: Str, expected: [F64], tolerance: F64) -> Bool {
   numbers = field.split(',').map(word => word.to_float() else F64.nan())
   numbers.size == expected.size
     and every at, number in numbers { number.is_near(expected[at], tolerance) }
+}
+
+test "a cue that's refused in someone else's flight gets its own error, for any reason" {
+  refusal = each(Refusal.busy, :too_many_senders)
+  streamer = Endpoint { address: :v4(1), port: 5000 }
+  var station = Station()
+  _ = station.receive(streamer, 1, :detach)
+  _ = station.receive(streamer, 2, :cue(Axes { heave: -20.0 }))
+  station.tick()
+
+  cue = Axes { sway: 1.0, yaw: -0.5 }
+  reply = refused(1, :cue(cue), refusal, station)
+  error = cue - instruments.felt(Axes {}, Axes {}, station.platform.motion.rig.pose)
+  expect says(reply, "error", error.array(), 2e-6)
+  scale = station.platform.delivery.scale
+  expect scale < 1.0 and says(reply, "scale", [scale], 0.51e-6)
 }
 
 // A cue that's sent at every tick, or else silence.
@@ -58,7 +74,7 @@ fn fly_checking_replies(flight: [Phase]) -> State {
       if station.ticks >= asked_until { asked = Axes {} }
       station.tick()
 
-      (reply, pose) = (ok(1, station), station.platform.motion.rig.pose)
+      (reply, pose) = (status(1, station), station.platform.motion.rig.pose)
       expect says(reply, "tick", [F64(station.ticks)], 0.0)
       expect says(reply, "pose", pose.array(), 0.51e-6)
       expect says(reply, "legs", instruments.leg_lengths(pose), 0.51e-6)
