@@ -1,12 +1,5 @@
 # Notes
 
-## Open questions
-- **What makes a packet late?** The spec doesn't say, and the two ends share no clock. Here a packet is late if one with a higher number has already come from the same sender. One that was delayed but not overtaken still counts. So a cue that waited out a 5 s stall of the server is played, and a delayed `detach` takes the bridge away even after someone else's `attach`. Ruling that out would need each request to quote a recent `tick`.
-- **Who may move the bridge?** Here anyone who can reach the port may, since the spec has no accounts. One host can also fill the table of 10,000 senders in a few seconds, and then a newcomer's `attach` is refused for two minutes, or for as long as that host keeps it up.
-- **Should a sender's number expire?** Here it doesn't until the table is full. So a simulator that restarts on the same port and counts from 1 gets no replies, unless it first asks `status` where to go on from. Expiry would mend that, but let a very old duplicate through.
-- **Are the washout's false cues acceptable?** Both show in `error`. A jolt is a change from the recent average, so after a heave of -15 m/s² for 0.1 s, a steady -1 is felt as +1 for about 0.4 s. And a turn leaves the deck leaning: a roll of 0.4 rad/s² for 1 s is followed by up to 3 m/s² sideways, which takes 10 s to go. Smaller jolts and turns would lessen both.
-- **Which machine, and which pilot?** The spec gives no sizes, and no limits of perception. README.md's are typical ones. The sensation is the one at the middle of the deck, and the deck boards at center height.
-
 ## Rules that must always hold
 1. No leg is ever too long or too short, or moves too fast.
 2. A cue that's too much is made weaker for all six legs together, so it still points the way that I asked.
