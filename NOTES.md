@@ -1,5 +1,8 @@
 # Notes
 
+## Open questions
+- **Does rule 9 cover a second copy of a cue from a sender that there was no room for?** A refused cue is never kept, and a copy of it is ignored, since its number is used up. But a full table can't remember a newcomer's number. So if a cue was refused for `too_many_senders`, and the same datagram comes again once there's room, it counts as new, and may be played and answered `ok`. So does a copy from a sender that's been forgotten. Ruling that out would take a table with no limit, or a change to the protocol, such as having each cue quote a recent `tick`.
+
 ## Rules that must always hold
 1. No leg is ever too long or too short, or moves too fast.
 2. A cue that's too much is made weaker for all six legs together, so it still points the way that I asked.
