@@ -3,6 +3,7 @@ import ./axes { Axes }
 import ./creep
 import ./rig { Rig, is_within_one_tick, tick_seconds }
 import ./sensation
+import ./settings { Settings }
 import ./softening { Outlook }
 import ./washout { Washout }
 
@@ -50,7 +51,7 @@ pub spec fn is_gentle(before: Axes, after: Axes) -> Bool {
 }
 
 // With no request, the deck only creeps toward center.
-pub fn Motion.step(edit self, request: Axes?) -> Delivery {
+pub fn Motion.step(edit self, request: Axes?, settings: Settings = Settings {}) -> Delivery {
   claim is_within_one_tick(old @rig.legs, @rig.legs)
 
   // The velocity is the one that the deck really moved at.
@@ -62,7 +63,7 @@ pub fn Motion.step(edit self, request: Axes?) -> Delivery {
 
   // The rig can weaken the plan further, but only as a whole, and `scale` counts both shares.
   claim {
-    (planned, softened) = (old self).plan(request)
+    (planned, softened) = (old self).plan(request, settings)
     any kept: F64 {
       0.0 <= kept <= 1.0
         and identical(result.scale, softened * kept)
@@ -75,8 +76,8 @@ pub fn Motion.step(edit self, request: Axes?) -> Delivery {
   }
 
   (pose, before) = (@rig.pose, @velocity)
-  (velocity, softened) = @plan(request)
-  @washout.record(request else Axes {})
+  (velocity, softened) = @plan(request, settings)
+  @washout.record(request else Axes {}, settings)
   kept = @rig.move(velocity)
   @velocity = if kept > 0.0 { velocity * kept } else { Axes {} }
   Delivery {
@@ -87,21 +88,25 @@ pub fn Motion.step(edit self, request: Axes?) -> Delivery {
 }
 
 // What `step` would do, for claims, which can't edit.
-pub fn Motion.after_step(self, request: Axes?) -> (Motion, Delivery) {
+pub fn Motion.after_step(
+  self,
+  request: Axes?,
+  settings: Settings = Settings {},
+) -> (Motion, Delivery) {
   var next = self
-  delivery = next.step(request)
+  delivery = next.step(request, settings)
   (next, delivery)
 }
 
 // Returns the velocity for the next tick, and the share of the jolt that's in it.
-fn Motion.plan(self, request: Axes?) -> (Axes, F64) {
+fn Motion.plan(self, request: Axes?, settings: Settings) -> (Axes, F64) {
   claim 0.0 <= result.1 <= 1.0
 
   // A cue's jolt is weakened by one share for all six axes, and its tilt by another.
   claim if request is some(requested) {
-    jolt = sensation.acceleration_for(@rig.pose, @washout.jolt(requested, @rig.pose))
+    jolt = sensation.acceleration_for(@rig.pose, @washout.jolt(requested, @rig.pose, settings))
     any tilt_share: F64 {
-      creeping = @creeping_toward(@washout.tilt(requested) * tilt_share)
+      creeping = @creeping_toward(@washout.tilt(requested, settings) * tilt_share)
       0.0 <= tilt_share <= 1.0 and identical(result.0, creeping + jolt * tick_seconds * result.1)
     }
   }
@@ -112,11 +117,11 @@ fn Motion.plan(self, request: Axes?) -> (Axes, F64) {
   // The tilt's room is measured as if the deck were already braking. Otherwise a tilt and a jolt
   // could each claim what the other had booked, and push the deck out a little more at every tick.
   outlook = Outlook(@rig.pose)
-  full_tilt = @washout.tilt(requested)
+  full_tilt = @washout.tilt(requested, settings)
   tilt = full_tilt * outlook.tilt_share(returning, full_tilt)
   creeping = @creeping_toward(tilt)
 
-  jolt = @washout.jolt(requested, @rig.pose)
+  jolt = @washout.jolt(requested, @rig.pose, settings)
   kick = sensation.acceleration_for(@rig.pose, jolt) * tick_seconds
   share = outlook.jolt_share(creeping, tilt, kick)
   (creeping + kick * share, share)

@@ -9,9 +9,14 @@ fn only(axis: Axis, size: F64) -> Axes {
 }
 
 // Returns what came of the last tick.
-fn Motion.hold(edit self, request: Axes?, ticks: Int) -> Delivery {
-  for _ in 1..ticks { _ = @step(request) }
-  @step(request)
+fn Motion.hold(
+  edit self,
+  request: Axes?,
+  ticks: Int,
+  settings: Settings = Settings {},
+) -> Delivery {
+  for _ in 1..ticks { _ = @step(request, settings) }
+  @step(request, settings)
 }
 
 // In degrees a second, about whatever axis the cabin is turning.
@@ -20,10 +25,10 @@ fn Motion.turn_rate(self) -> F64 {
 }
 
 // Stops the requests, and checks the pose against what a pilot can feel until it's back at center.
-fn Motion.expect_unnoticed_return(edit self) {
+fn Motion.expect_unnoticed_return(edit self, settings: Settings = Settings {}) {
   for _ in 0..30 * second {
     (pose, before, turn_before) = (@rig.pose, @velocity, @turn_rate())
-    @step_without_bump(none)
+    @step_without_bump(none, settings)
     expect @turn_rate() < max(2.5, turn_before)
     velocity = (@rig.pose - pose) / tick_seconds
     expect (velocity - before).linear().max_abs_component() / tick_seconds < 0.1001
@@ -303,9 +308,9 @@ const travel = Axes { surge: 0.45, sway: 0.45, heave: 0.6, roll: 0.33, pitch: 0.
 
 // Fails if the rig had to cut the tick short, which the pilot would feel as a bump. It also fails
 // if over a fifth of softening's reserves has gone, since some rarer flight might then bump.
-fn Motion.step_without_bump(edit self, request: Axes?) {
-  (before, planned) = (@rig.legs, @plan(request).0)
-  _ = @step(request)
+fn Motion.step_without_bump(edit self, request: Axes?, settings: Settings = Settings {}) {
+  (before, planned) = (@rig.legs, @plan(request, settings).0)
+  _ = @step(request, settings)
   expect @velocity == planned
   expect @rig.legs.all(length => 2_240_000 <= length <= 3_360_000)
   expect every leg, length in @rig.legs { (length - before[leg]).abs() <= 5_600 }
@@ -350,20 +355,42 @@ test "a swing from one extreme to the other, and then silence, needs no bump" {
   motion.expect_unnoticed_return()
 }
 
-// Flies steps, ramps, shaking and gaps, from the gentle to the absurd, on a few axes at a time.
-fn Motion.fly_wildly(edit self, seed: Int) {
-  var rng = random.new(seed)
+// Half of these are at an end of the range.
+fn random_between(edit rng: random.Rng, low: F64, high: F64) -> F64 {
+  match rng.below(4) {
+    0 => low
+    1 => high
+    else => low + (high - low) * rng.float()
+  }
+}
+
+fn random_settings(edit rng: random.Rng) -> Settings {
+  Settings {
+    gain: Axes.from(_ => random_between(edit rng, 0.0, 2.0)),
+    fade: Axes.from(_ => random_between(edit rng, 0.05, 5.0)),
+    tilt: random_between(edit rng, 0.0, 15.0),
+  }
+}
+
+// Flies steps, ramps, shaking and gaps, from the gentle to the absurd, on a few axes at a time. If
+// `is_tuned`, the settings are random too, and change every two seconds or so.
+fn Motion.fly_wildly(edit self, seed: Int, is_tuned: Bool = false) {
+  var rng = random.new(seed), settings = Settings {}
+  if is_tuned { settings = random_settings(edit rng) }
   for _ in 0..1 + rng.below(12) {
     size = F64(10).pow(rng.float() * 4.0 - 1.0)
     peak = Axes.from(_ => if rng.below(2) == 0 { 0.0 } else { size * (rng.float() * 2.0 - 1.0) })
     (shape, pace, ticks) = (rng.below(4), rng.float().powi(3), 1 + rng.below(6 * second))
     for tick in 0..ticks {
-      @step_without_bump(match shape {
+      if is_tuned and rng.below(2 * second) == 0 { settings = random_settings(edit rng) }
+      request: Axes? = match shape {
         0 => peak
         1 => peak * (F64(tick) / F64(ticks))
         2 => peak * (pace * F64(tick)).sin()
         else => none
-      })
+      }
+
+      @step_without_bump(request, settings)
     }
 
     _ = @expect_direction_kept(peak)
@@ -388,4 +415,72 @@ test "a generated flight, of which `stet test --for` tries new ones, needs no bu
   var motion = at_rest
   motion.fly_wildly(seed)
   motion.expect_unnoticed_return()
+}
+
+test "a flight that's tuned as it goes needs no bump, and is followed by an unnoticed return" (
+  seed: Int,
+) {
+  set_time_limit(120s)
+  var motion = at_rest, rng = random.new(seed)
+  motion.fly_wildly(seed, is_tuned: true)
+  motion.expect_unnoticed_return(random_settings(edit rng))
+}
+
+test "under a steady cue whose jolt has faded, new settings only make the deck creep" (seed: Int) {
+  set_time_limit(120s)
+  var motion = at_rest, rng = random.new(seed)
+  size = F64(10).pow(rng.float() * 5.0 - 1.0)
+  cue = Axes.from(_ => size * (rng.float() * 2.0 - 1.0))
+  _ = motion.hold(cue, 2 * second, Settings {
+    ..random_settings(edit rng),
+    fade: Axes.from(_ => 0.05),
+  })
+
+  for _ in 0..8 {
+    settings = random_settings(edit rng)
+    for _ in 0..1 + rng.below(second) {
+      (before, turn_before) = (motion.velocity, motion.turn_rate())
+      motion.step_without_bump(cue, settings)
+      push = (motion.velocity - before) / tick_seconds
+      expect push.linear().length() < 0.17 and push.angular().max_abs_component() < 0.0701
+      expect motion.turn_rate() < max(2.5, turn_before)
+    }
+  }
+}
+
+test "no run of pushes turns the deck fast enough to notice, however it's tuned" (seed: Int) {
+  set_time_limit(120s)
+  var motion = at_rest, rng = random.new(seed), push = Axes {}
+  for _ in 0..8 {
+    if rng.below(2) == 0 {
+      push =
+        Axes { surge: rng.float() - 0.5, sway: rng.float() - 0.5, heave: rng.float() - 0.5 } * 8.0
+    }
+
+    settings = random_settings(edit rng)
+    for _ in 0..rng.below(2 * second) {
+      before = motion.velocity
+      _ = motion.step(push, settings)
+      expect motion.turn_rate() < 2.5
+      expect (motion.velocity - before).angular().max_abs_component() / tick_seconds < 0.0701
+    }
+  }
+}
+
+test "what a gain leaves out shows in the error, and not in the scale" {
+  request = Axes { surge: 2.0, sway: -1.0, heave: 1.0, roll: 0.2, pitch: 0.1, yaw: -0.4 }
+  gain = Axes { surge: 0.5, sway: 0.0, heave: 2.0, roll: 0.5, pitch: 1.0, yaw: 0.25 }
+  var motion = at_rest
+  delivery = motion.step(request, Settings { gain })
+  left_out = Axes { surge: 1.0, sway: -1.0, heave: -1.0, roll: 0.1, yaw: -0.3 }
+  expect delivery.error().is_near(left_out, 1e-5) and delivery.scale == 1.0
+}
+
+test "softening keeps the direction of what the gains leave of a jolt" {
+  request = Axes { surge: 30.0, sway: -12.0, heave: 20.0, roll: 3.0, pitch: -6.0, yaw: 9.0 }
+  gain = Axes { surge: 0.5, sway: 2.0, heave: 0.0, roll: 1.0, pitch: 1.5, yaw: 0.25 }
+  var motion = at_rest
+  Delivery { felt, scale, .. } = motion.step(request, Settings { gain })
+  aim = Axes { surge: 15.0, sway: -24.0, roll: 3.0, pitch: -9.0, yaw: 2.25 }
+  expect 0.1 < scale < 0.9 and felt.is_near(aim * scale, 0.01)
 }

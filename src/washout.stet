@@ -1,49 +1,46 @@
 // Splits what the aircraft does into a jolt, which the deck gives by moving, and a sustained push,
 // which it gives by tilting.
 import vectors { vec2 }
-import ./axes { Axes, Axis }
+import ./axes { Axes }
 import ./rig { tick_seconds }
 import ./sensation { gravity }
+import ./settings { Settings }
 
-const max_tilt = F64(15).to_radians()
-
-// A jolt fades over about this many seconds.
-table fade_time(axis: Axis) -> F64 {
-  :surge or :sway or :heave => 0.25
-  :roll or :pitch or :yaw   => 1.0
-}
-
-// Remembers the part of the requests that has lasted.
+// Remembers the part of the requests that has lasted. It keeps them as they were sent, with no
+// gain, or a change of gain would look like a change in what the aircraft is doing, and give a
+// jolt.
 pub type Washout { sustained: Axes = Axes {} }
 
 pub fn Washout.new() -> Washout { Washout {} }
 
 // Call this once for each tick.
-pub fn Washout.record(edit self, request: Axes) {
+pub fn Washout.record(edit self, request: Axes, settings: Settings) {
   @sustained += Axes.from(
-    axis => (request - @sustained).along(axis) * tick_seconds / fade_time(axis)
+    axis => (request - @sustained).along(axis) * tick_seconds / settings.fade.along(axis)
   )
 }
 
-// Returns the part of the request that's new. It's only larger than the request where that cancels
-// a leftover tilt. Otherwise every bump would be followed by one the other way, which the aircraft
-// never had.
-pub fn Washout.jolt(self, request: Axes, pose: Axes) -> Axes {
-  (change, missing) = (request - @sustained, request - sensation.at_rest(pose))
+// Returns the part of the request that's new, with its gain. It's only larger than what's aimed for
+// where that cancels a leftover tilt. Otherwise every bump would be followed by one the other way,
+// which the aircraft never had.
+pub fn Washout.jolt(self, request: Axes, pose: Axes, settings: Settings) -> Axes {
+  aim = settings.with_gain(request)
+  (change, missing) = (settings.with_gain(request - @sustained), aim - sensation.at_rest(pose))
   Axes.from(axis => {
-    (size, gap) = (request.along(axis).abs(), missing.along(axis))
+    (size, gap) = (aim.along(axis).abs(), missing.along(axis))
     change.along(axis).clamp(min(-size, gap), max(size, gap))
   })
 }
 
 // Returns the pose at which gravity feels like the sustained push, or like as much of it as the
 // steepest tilt can give in the same direction. A push that has ended asks for no tilt.
-pub fn Washout.tilt(self, request: Axes) -> Axes {
-  push = no_larger_than(@sustained, request)
+pub fn Washout.tilt(self, request: Axes, settings: Settings) -> Axes {
+  push = settings.with_gain(no_larger_than(@sustained, request))
   wanted = vec2(push.surge, push.sway) / gravity
-  lean = wanted * (max_tilt.sin() / max(wanted.length(), max_tilt.sin()))
-  pitch = lean.x.asin()
-  Axes { pitch, roll: (-lean.y / pitch.cos()).asin() }
+  steepest = settings.tilt.to_radians().sin()
+  slope = if wanted.length() > steepest { wanted * (steepest / wanted.length()) } else { wanted }
+  pitch = slope.x.asin()
+  Axes { pitch, roll: (-slope.y / pitch.cos()).asin() }
 }
 
 fn no_larger_than(values: Axes, bounds: Axes) -> Axes {

@@ -1,13 +1,69 @@
-fn Washout.hold(edit self, request: Axes, seconds: F64) {
-  for _ in 0..(seconds / tick_seconds).round().to_int_clamped(0, 10_000) { @record(request) }
+import ./axes { Axis }
+
+fn Washout.hold(edit self, request: Axes, seconds: F64, settings: Settings = Settings {}) {
+  for _ in 0..(seconds / tick_seconds).round().to_int_clamped(0, 10_000) {
+    @record(request, settings)
+  }
 }
 
 test "a jolt fades over a quarter of a second, and the start of a turn over one" {
   axis = each(Axis.all)
   request = Axes.from(other => if other == axis { 1.0 } else { 0.0 })
   var washout = Washout()
-  expect washout.jolt(request, Axes {}) == request
+  expect washout.jolt(request, Axes {}, Settings {}) == request
 
   washout.hold(request, if axis is :roll | :pitch | :yaw { 1.0 } else { 0.25 })
-  expect washout.jolt(request, Axes {}).is_near(request * F64(-1).exp(), 0.01)
+  expect washout.jolt(request, Axes {}, Settings {}).is_near(request * F64(-1).exp(), 0.01)
+}
+
+test "each axis's jolt has its own gain, and fades over its own time" {
+  axis = each(Axis.all)
+  gain = Axes { surge: 0.5, sway: 2.0, heave: 0.0, roll: 1.5, pitch: 0.25, yaw: 1.0 }
+  fade = Axes { surge: 5.0, sway: 0.5, heave: 1.0, roll: 0.3, pitch: 2.0, yaw: 3.0 }
+  (request, settings) = (Axes.from(_ => -1.0), Settings { gain, fade })
+  var washout = Washout()
+  expect washout.jolt(request, Axes {}, settings) == -gain
+
+  washout.hold(request, fade.along(axis), settings)
+  left = washout.jolt(request, Axes {}, settings).along(axis)
+  expect left.is_near(-gain.along(axis) * F64(-1).exp(), 0.01)
+}
+
+test "a jolt that's still fading goes on from where it was, under the new settings" {
+  request = Axes { heave: -1.0 }
+  var washout = Washout()
+  washout.hold(request, 0.25, Settings { gain: Axes.from(_ => each(0.0, 1.0)) })
+
+  tuned = Settings { gain: Axes.from(_ => 2.0), fade: Axes.from(_ => 5.0) }
+  expect washout.jolt(request, Axes {}, tuned).heave.is_near(-2.0 * F64(-1).exp(), 0.02)
+  washout.hold(request, 5.0, tuned)
+  expect washout.jolt(request, Axes {}, tuned).heave.is_near(-2.0 * F64(-2).exp(), 0.01)
+}
+
+test "a tilt is called for over its axis's fade, with its gain" {
+  settings = Settings {
+    gain: Axes { surge: 0.5, sway: 2.0 },
+    fade: Axes { ..Settings {}.fade, surge: 2.0, sway: 0.05 },
+  }
+
+  request = Axes { surge: 2.0, sway: -0.5 }
+  var washout = Washout()
+  washout.hold(request, 2.0, settings)
+  felt = sensation.at_rest(washout.tilt(request, settings))
+  expect felt.surge.is_near(1.0 - F64(-1).exp(), 0.01) and felt.sway.is_near(-1.0, 1e-9)
+}
+
+test "the steepest tilt is the same in every direction, and may be none at all" {
+  settings = Settings { tilt: each(0.0, 4.0, 15.0) }
+  bearing = F64(each(0..9) * 40).to_radians()
+  way = Axes { surge: bearing.cos(), sway: bearing.sin() }
+  var washout = Washout()
+  expect washout.tilt(Axes {}, settings) == Axes {}
+
+  washout.hold(way * 9.0, 5.0, settings)
+  felt = sensation.at_rest(washout.tilt(way * 9.0, settings))
+  expect Axes { ..felt, heave: 0.0 }.is_near(
+    way * (9.80665 * settings.tilt.to_radians().sin()),
+    1e-9,
+  )
 }

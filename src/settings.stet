@@ -1,0 +1,20 @@
+// How the motion is tuned for an aircraft.
+import ./axes { Axes }
+
+pub type Gains = Axes where it.array().all(gain => 0.0 <= gain <= 2.0)
+pub type FadeTimes = Axes where it.array().all(seconds => 0.05 <= seconds <= 5.0)
+pub type Degrees = F64 where 0.0 <= it <= 15.0
+
+// The defaults are the values that the server starts with.
+pub data Settings {
+  // The multiple of each axis's cue to aim for.
+  gain: Gains = Axes { surge: 1.0, sway: 1.0, heave: 1.0, roll: 1.0, pitch: 1.0, yaw: 1.0 },
+  // The seconds over which each axis's jolt fades, and its tilt is called for.
+  fade: FadeTimes = Axes { surge: 0.25, sway: 0.25, heave: 0.25, roll: 1.0, pitch: 1.0, yaw: 1.0 },
+  // The steepest tilt for a sustained push, in any direction.
+  tilt: Degrees = 15.0,
+}
+
+pub fn Settings.with_gain(self, cue: Axes) -> Axes {
+  Axes.from(axis => cue.along(axis) * @gain.along(axis))
+}
