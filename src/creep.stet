@@ -4,7 +4,7 @@
 // People notice a push from about 0.17 m/s², and a turn from about 2.6°/s. They don't notice a
 // steady speed at all, and a turn that's slowing down only feels as if it's ending.
 import ./axes { Axes, Axis }
-import ./rig { max_deck_speed }
+import ./rig { max_deck_speed, tick_seconds }
 
 data Limits { speed: F64, acceleration: F64 }
 
@@ -87,4 +87,11 @@ pub fn stopping_distance(velocity: Axes) -> Axes {
     speed = velocity.along(axis)
     speed * speed.abs() / (2.0 * limits(axis).acceleration) + speed * response_time
   })
+}
+
+// Returns the speed at which a tick's move and then `stopping_distance` add up to `distance`.
+pub fn speed_to_stop_within(axis: Axis, distance: F64) -> F64 {
+  delay = tick_seconds + response_time
+  braking = 2.0 * distance.abs() / limits(axis).acceleration
+  2.0 * distance / (delay + (delay * delay + braking).sqrt())
 }

@@ -1,5 +1,3 @@
-import ./rig { tick_seconds }
-
 // Returns the position and the velocity on one axis at each tick of half a minute's creeping.
 fn creep_to_center(axis: Axis, position: F64, speed: F64) -> List<(F64, F64)> {
   var pose = Axes.from(other => if other == axis { position } else { 0.0 })
@@ -29,4 +27,11 @@ test "the deck drifts no farther than its stopping distance" {
   stop = start + stopping_distance(Axes.from(_ => speed)).along(axis)
   expect creep_to_center(axis, start, speed)
     .all(((position, _)) => position <= max(stop, 0.0) + 1e-3)
+}
+
+test "the speed to stop within a distance uses up just that distance" {
+  (axis, distance) = (each(Axis.all), each(-0.3, -1e-4, 0.0, 0.035, 0.6))
+  speed = speed_to_stop_within(axis, distance)
+  stop = speed * tick_seconds + stopping_distance(Axes.from(_ => speed)).along(axis)
+  expect stop.is_near(distance, 1e-12)
 }

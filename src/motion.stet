@@ -1,6 +1,7 @@
 // Turns requested sensations into movement, one tick at a time.
 import ./axes { Axes }
 import ./creep
+import ./lean
 import ./rig { Rig, is_within_one_tick, tick_seconds }
 import ./sensation
 import ./settings { Settings }
@@ -102,12 +103,17 @@ pub fn Motion.after_step(
 fn Motion.plan(self, request: Axes?, settings: Settings) -> (Axes, F64) {
   claim 0.0 <= result.1 <= 1.0
 
-  // A cue's jolt is weakened by one share for all six axes, and its tilt by another.
+  // A cue's jolt is weakened by one share for all six axes, and its tilt by another. Before that,
+  // `lean` takes one share of roll, pitch and yaw, and none of the other three.
   claim if request is some(requested) {
     jolt = sensation.acceleration_for(@rig.pose, @washout.jolt(requested, @rig.pose, settings))
-    any tilt_share: F64 {
+    any tilt_share: F64, turn_share: F64 {
       creeping = @creeping_toward(@washout.tilt(requested, settings) * tilt_share)
-      0.0 <= tilt_share <= 1.0 and identical(result.0, creeping + jolt * tick_seconds * result.1)
+      kick = (jolt * tick_seconds).with_turn_scaled(turn_share)
+      0.0 <= tilt_share <= 1.0
+        and 0.0 <= turn_share <= 1.0
+        and (settings.lean is not :off or turn_share == 1.0)
+        and identical(result.0, creeping + kick * result.1)
     }
   }
 
@@ -122,7 +128,9 @@ fn Motion.plan(self, request: Axes?, settings: Settings) -> (Axes, F64) {
   creeping = @creeping_toward(tilt)
 
   jolt = @washout.jolt(requested, @rig.pose, settings)
-  kick = sensation.acceleration_for(@rig.pose, jolt) * tick_seconds
+  full_kick = sensation.acceleration_for(@rig.pose, jolt) * tick_seconds
+  turn_share = lean.turn_share(settings.lean, @rig.pose - full_tilt, creeping, full_kick)
+  kick = full_kick.with_turn_scaled(turn_share)
   share = outlook.jolt_share(creeping, tilt, kick)
   (creeping + kick * share, share)
 }

@@ -369,6 +369,7 @@ fn random_settings(edit rng: random.Rng) -> Settings {
     gain: Axes.from(_ => random_between(edit rng, 0.0, 2.0)),
     fade: Axes.from(_ => random_between(edit rng, 0.05, 5.0)),
     tilt: random_between(edit rng, 0.0, 15.0),
+    lean: if rng.below(2) == 0 { :off } else { :within(random_between(edit rng, 0.0, 15.0)) },
   }
 }
 

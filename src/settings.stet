@@ -4,6 +4,7 @@ import ./axes { Axes }
 pub type Gains = Axes where it.array().all(gain => 0.0 <= gain <= 2.0)
 pub type FadeTimes = Axes where it.array().all(seconds => 0.05 <= seconds <= 5.0)
 pub type Degrees = F64 where 0.0 <= it <= 15.0
+pub type Lean = off | within(Degrees)
 
 // The defaults are the values that the server starts with.
 pub data Settings {
@@ -13,6 +14,8 @@ pub data Settings {
   fade: FadeTimes = Axes { surge: 0.25, sway: 0.25, heave: 0.25, roll: 1.0, pitch: 1.0, yaw: 1.0 },
   // The steepest tilt for a sustained push, in any direction.
   tilt: Degrees = 15.0,
+  // How far a turn may carry the deck's roll or pitch from the tilt that's wanted.
+  lean: Lean = :off,
 }
 
 pub fn Settings.with_gain(self, cue: Axes) -> Axes {
