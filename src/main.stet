@@ -67,6 +67,8 @@ fn Server.handle(edit self, peer: net.Peer, datagram: [u8]) {
   match request {
     none => {}
     some(:status) => @send(peer, protocol.status(@station.senders.last_sequence(sender), @station))
+    some(:settings) =>
+      @send(peer, protocol.current_settings(@station.senders.last_sequence(sender), @station))
     some(:numbered(sequence, command)) => match @station.receive(sender, sequence, command) {
       :accepted if command is :cue(_) => @unanswered.push((peer, sequence, command))
       :accepted => @send(peer, protocol.accepted(sequence, command, @station))

@@ -2,6 +2,7 @@
 import ./axes { Axes }
 import ./motion { Delivery, Motion, is_gentle }
 import ./rig { centered_legs, is_within_one_tick }
+import ./settings { Settings, Tuning }
 
 const cue_lifetime = 25  // ticks
 
@@ -11,7 +12,7 @@ pub type State =
   | cueing(request: Axes, ticks_left: Int)
   | settling  // creeping back to center, since the cues have stopped
 
-pub type Command = cue(Axes) | attach | detach
+pub type Command = cue(Axes) | attach | detach | tune(Tuning)
 
 pub type Refusal = bridge_attached | still_moving
 
@@ -19,6 +20,7 @@ pub type Platform {
   pub readonly state: State = :boarding,
   pub readonly motion: Motion = motion.at_rest,
   pub readonly delivery: Delivery = Delivery {},  // of the latest tick
+  pub readonly settings: Settings = Settings {},
 }
   // With the bridge attached, the deck is at center, and every leg is at its center length.
   claim if @state is :boarding | :parked { @motion.rig.pose == Axes {} }
@@ -58,6 +60,15 @@ pub fn Platform.obey(edit self, command: Command) -> Refusal? {
   claim if command is :detach and old @state is not :boarding { identical(self, old self) }
   claim if command is :detach and old @state is :boarding { @state is :parked }
 
+  // A tune is never refused, and changes nothing but the settings. Nothing else changes those.
+  claim if command is :tune(tuning) {
+    result is none
+      and identical(@settings, (old @settings).tuned(tuning))
+      and identical(@state, old @state)
+  }
+
+  claim if command is not :tune(_) { identical(@settings, old @settings) }
+
   // The bridge never attaches to a deck that's moving, off center, or about to be moved by a cue.
   claim if @state is :boarding { (old @motion).has_stopped_at_center() }
   claim if @state is :boarding and old @state is :cueing(request, _) { request == Axes {} }
@@ -69,9 +80,10 @@ pub fn Platform.obey(edit self, command: Command) -> Refusal? {
     }
     :attach => {
       if not @is_still() { return :still_moving }
-      self = Platform { state: :boarding }
+      self = Platform { state: :boarding, settings: @settings }
     }
     :detach => if @state is :boarding { @state = :parked }
+    :tune(tuning) => @settings = @settings.tuned(tuning)
   }
 
   none
@@ -89,20 +101,21 @@ fn Platform.is_still(self) -> Bool {
 pub fn Platform.tick(edit self) {
   claim is_within_one_tick(old @motion.rig.legs, @motion.rig.legs)
   claim if old @state is :boarding | :parked { identical(self, old self) }
+  claim identical(@settings, old @settings)
 
   // Every tick brings a cue nearer to its end, and only a command starts another.
   claim if @state is :cueing(_, after) { old @state is :cueing(_, before) and after < before }
 
   // The deck takes one step, for its cue or for silence, and that step is the one that's reported.
   claim if old @state is :cueing(request, _) {
-    (next, delivery) = (old @motion).after_step(request)
+    (next, delivery) = (old @motion).after_step(request, old @settings)
     identical(@motion, next)
       and identical(@delivery, delivery)
       and @state is :cueing(_, _) | :settling
   }
 
   claim if old @state is :settling {
-    (next, delivery) = (old @motion).after_step(none)
+    (next, delivery) = (old @motion).after_step(none, old @settings)
     match @state {
       :settling => identical(@motion, next) and identical(@delivery, delivery)
       :parked => next.has_stopped_at_center()
@@ -118,12 +131,12 @@ pub fn Platform.tick(edit self) {
   match @state {
     :boarding | :parked => {}
     :cueing(request, ticks_left) => {
-      @delivery = @motion.step(request)
+      @delivery = @motion.step(request, @settings)
       @state = if ticks_left > 1 { :cueing(request, ticks_left - 1) } else { :settling }
     }
     :settling => {
-      @delivery = @motion.step(none)
-      if @motion.is_at_rest() { self = Platform { state: :parked } }
+      @delivery = @motion.step(none, @settings)
+      if @motion.is_at_rest() { self = Platform { state: :parked, settings: @settings } }
     }
   }
 }

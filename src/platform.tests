@@ -97,3 +97,11 @@ test "detaching again doesn't interrupt a flight" {
   expect platform.obey(:detach) is none
   expect platform == before
 }
+
+test "a cue keeps the bridge off, even if the gains leave nothing of it" {
+  var platform = detached()
+  expect platform.obey(:tune(Tuning { gain: Axes {} })) is none
+  platform.stream(push, 20)
+  expect platform.motion.is_at_rest() and platform.delivery.error() == push
+  expect platform.obey(:attach) == :still_moving
+}

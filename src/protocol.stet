@@ -4,24 +4,33 @@ import ./motion { Delivery }
 import ./platform { Command, Platform, State }
 import ./rig
 import ./senders { Sequence }
+import ./settings { Degrees, FadeTimes, Gains, Lean, Settings, Tuning }
 import ./station { Refusal, Station }
 
 // In m/s² or rad/s². That's a thousand g, which leaves room for a crash.
 const max_acceleration = 10_000.0
 
-pub type Request = status | numbered(Sequence, Command)
+pub type Request = status | settings | numbered(Sequence, Command)
 
+// The advice for a setting names that setting, and no other.
 pub table Mistake  | advice: Str {
-  word_count       | "write status, attach N, detach N, or cue N and six accelerations"
+  word_count       | "write status, settings, attach N, detach N, tune N NAME=VALUE ..., or cue N and six accelerations"
   bad_sequence     | "N has to be a whole number from 1 to 2^63 - 1"
   bad_acceleration | "an acceleration has to be a number from -10000 to 10000"
+  unknown_setting  | "write NAME=VALUE, with a name from the reply to settings"
+  bad_gain         | "give gain once, as six numbers from 0 to 2 joined by commas"
+  bad_fade         | "give fade once, as six numbers from 0.05 to 5 joined by commas"
+  bad_tilt         | "give tilt once, as a number from 0 to 15"
+  bad_lean         | "give lean once, as a number from 0 to 15 or off"
 }
 
 // Returns none for a datagram that isn't meant for this server. That gets no reply, since two
 // servers that answered each other's complaints would never stop.
 pub fn parse(datagram: [u8]) -> Request? fails Mistake {
-  match (try datagram.utf8()).words().list() {
+  words = (try datagram.utf8()).words().list()
+  match words {
     ["status"] => :status
+    ["settings"] => :settings
     ["attach", number] => :numbered(sequence(number), :attach)
     ["detach", number] => :numbered(sequence(number), :detach)
     ["cue", number, surge, sway, heave, roll, pitch, yaw] => {
@@ -36,7 +45,11 @@ pub fn parse(datagram: [u8]) -> Request? fails Mistake {
 
       :numbered(sequence(number), :cue(request))
     }
-    ["status" | "attach" | "detach" | "cue", ..] => fail :word_count
+    ["tune", number, _, ..] => {
+      tuning = parse_tuning(words[2..])
+      :numbered(sequence(number), :tune(tuning))
+    }
+    ["status" | "settings" | "attach" | "detach" | "cue" | "tune", ..] => fail :word_count
     else => none
   }
 }
@@ -50,6 +63,66 @@ fn acceleration(word: Str) -> F64 fails Mistake {
   number = word.to_float() else fail :bad_acceleration
   if number.abs() > max_acceleration { fail :bad_acceleration }
   number
+}
+
+fn parse_tuning(words: [Str]) -> Tuning fails Mistake {
+  var tuning = Tuning {}
+  for word in words {
+    (name, rest) = word.cut('=')
+    value = rest else ""
+    match name {
+      "gain" => tuning.gain = once(tuning.gain, parse_gains(value), :bad_gain)
+      "fade" => tuning.fade = once(tuning.fade, parse_fade_times(value), :bad_fade)
+      "tilt" => tuning.tilt = once(tuning.tilt, parse_degrees(value), :bad_tilt)
+      "lean" => tuning.lean = once(tuning.lean, parse_lean(value), :bad_lean)
+      else => fail :unknown_setting
+    }
+  }
+
+  tuning
+}
+
+// Fails if the setting has already been given, or its value couldn't be read.
+fn once<T: Plain>(earlier: T?, value: T?, mistake: Mistake) -> T fails Mistake {
+  if earlier is not none { fail mistake }
+  value else fail mistake
+}
+
+fn parse_gains(text: Str) -> Gains? { Gains.of(try parse_axes(text)) }
+
+fn parse_fade_times(text: Str) -> FadeTimes? { FadeTimes.of(try parse_axes(text)) }
+
+fn parse_degrees(text: Str) -> Degrees? { Degrees.of(try text.to_float()) }
+
+fn parse_lean(text: Str) -> Lean? {
+  if text == "off" { :off } else { :within(try parse_degrees(text)) }
+}
+
+fn parse_axes(text: Str) -> Axes? {
+  var numbers = List<F64>()
+  for word in text.split(',') { numbers.push(try word.to_float()) }
+  [surge, sway, heave, roll, pitch, yaw] = numbers else return none
+  Axes { surge, sway, heave, roll, pitch, yaw }
+}
+
+// All that follows the number can be sent back in a tune.
+pub fn current_settings(last_sequence: Int, station: Station) -> Text {
+  "ok {last_sequence} {describe(station.platform.settings)}\n"
+}
+
+fn describe(settings: Settings) -> Text {
+  lean: Text = match settings.lean {
+    :off => "off"
+    :within(degrees) => decimal(degrees)
+  }
+
+  fields = [
+    "gain={decimals(settings.gain.array())}",
+    "fade={decimals(settings.fade.array())}",
+    "tilt={decimal(settings.tilt)}",
+    "lean={lean}",
+  ]
+  fields.join(" ")
 }
 
 pub fn status(last_sequence: Int, station: Station) -> Text {
@@ -75,7 +148,7 @@ fn delivery_for(command: Command, platform: Platform) -> Delivery {
 
   match command {
     :cue(request) => Delivery { ..platform.delivery, request }
-    :attach | :detach => platform.delivery
+    :attach | :detach | :tune(_) => platform.delivery
   }
 }
 

@@ -15,6 +15,76 @@ test "a mistake is named" {
   expect parse("cue 1 0 0 0 0 0 {each("nan", "inf", "1e999", "-10000.1")}") fails :bad_acceleration
 }
 
+test "a tune gives its settings in any order, and each range includes its ends" {
+  gain = Axes { surge: 0.0, sway: 2.0, heave: 0.5, roll: 1.0, pitch: 1.5, yaw: 0.25 }
+  fade = Axes { surge: 0.05, sway: 5.0, heave: 1.0, roll: 2.0, pitch: 3.0, yaw: 4.0 }
+  expect parse("tune 4 lean=0 fade=0.05,5,1,2,3,4 tilt=15 gain=0,2,.5,1,1.5,25e-2")
+    == :numbered(4, :tune(Tuning { gain, fade, tilt: 15.0, lean: :within(0.0) }))
+  expect parse("tune 1 tilt=0 lean=15")
+    == :numbered(1, :tune(Tuning { tilt: 0.0, lean: :within(15.0) }))
+  expect parse("tune 1 lean=off\n") == :numbered(1, :tune(Tuning { lean: :off }))
+}
+
+// Returns the settings that the reply to this request names.
+fn blamed(request: Str) -> List<Str> {
+  _ = parse(request) catch mistake {
+    return ["gain", "fade", "tilt", "lean"].filter(name => invalid(mistake).contains(name))
+  }
+
+  panic("the request is valid")
+}
+
+test "a bad value is blamed on its own setting, wherever it is in the tune" {
+  (name, values) = each(
+    (
+      "gain",
+      "1,1 1,1,1,1,1,1,1 1,1,1,1,1,1, 1,1,,1,1,1 1,1,1,1,1,2.001 -0.001,1,1,1,1,1 1,nan,1,1,1,1",
+    ),
+    ("fade", "1 0,1,1,1,1,1 1,1,0.049,1,1,1 1,1,1,5.001,1,1 1,1,1,1,inf,1 off"),
+    ("tilt", "15.001 -0.001 nan 1e999 off 1,2 =3"),
+    ("lean", "15.1 -0.001 nan OFF on"),
+  )
+  good = if name == "tilt" { "lean=3" } else { "tilt=3" }
+  for bad in values.words().map(value => "{name}={value}") + ["{name}=", "{name}"] {
+    expect blamed("tune 1 {bad} {good}") == [name] and blamed("tune 1 {good} {bad}") == [name]
+  }
+}
+
+test "a setting that's given twice is at fault, even with the same value" {
+  setting = each("gain=1,1,1,1,1,1", "fade=1,1,1,1,1,1", "tilt=3", "lean=off")
+  expect blamed("tune 1 {setting} {setting}") == [setting.cut('=').0]
+}
+
+test "a tune needs a number, and one or more settings that are known" {
+  expect parse(each("tune", "tune 1", "tune tilt=3", "settings 1")) fails :word_count
+  expect parse("tune {each("0", "lean=1")} tilt=3") fails :bad_sequence
+  expect parse("tune 1 tilt=3 {each("speed=1", "TILT=3", "=3", "3")}") fails :unknown_setting
+}
+
+test "the settings can be sent back in a tune, which sets them all" (
+  shares: [u8; 14],
+  is_off: Bool,
+) {
+  share = shares.map(byte => F64(byte) / 255.0)
+  settings = Settings {
+    gain: Axes.from(axis => 2.0 * share[Int(axis)]),
+    fade: Axes.from(axis => 0.05 + 4.95 * share[6 + Int(axis)]),
+    tilt: 15.0 * share[12],
+    lean: if is_off { :off } else { :within(15.0 * share[13]) },
+  }
+
+  some(:numbered(1, :tune(tuning))) = parse("tune 1 {describe(settings)}") else panic("no tune")
+  tuned = Settings { lean: :within(1.0) }.tuned(tuning)
+  expect describe(tuned) == describe(settings)
+  expect tuned.gain.is_near(settings.gain, 0.51e-6) and tuned.fade.is_near(settings.fade, 0.51e-6)
+}
+
+test "no setting's value makes the parser panic" (bytes: List<u8>) {
+  _ = parse(concat(["tune 1 {each("", "gain=", "fade=1,1,1,1,1,", "lean=")}", bytes])) catch _ {
+    return
+  }
+}
+
 test "no datagram makes the parser panic" (verb: Bool, bytes: List<u8>) {
   _ = parse(concat([if verb { "cue 1 0 0 0 0 0 " } else { "" }, bytes])) catch _ { return }
 }

@@ -21,3 +21,20 @@ pub data Settings {
 pub fn Settings.with_gain(self, cue: Axes) -> Axes {
   Axes.from(axis => cue.along(axis) * @gain.along(axis))
 }
+
+// A change to some of the settings. Each value is in its range, so it can always be taken whole.
+pub data Tuning {
+  gain: Gains? = none,
+  fade: FadeTimes? = none,
+  tilt: Degrees? = none,
+  lean: Lean? = none,
+}
+
+pub fn Settings.tuned(self, tuning: Tuning) -> Settings {
+  Settings {
+    gain: tuning.gain else @gain,
+    fade: tuning.fade else @fade,
+    tilt: tuning.tilt else @tilt,
+    lean: tuning.lean else @lean,
+  }
+}

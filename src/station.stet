@@ -46,8 +46,20 @@ pub fn Station.receive(
     (result is :refused(:busy)) == (is_intruder and command is :cue(_))
   }
 
-  // Nobody else can change a flight, unless it's standing still and they attach the bridge.
-  claim if is_intruder and not identical(@platform, old @platform) {
+  // Anyone that there's room for may tune, in any state. That changes nothing but the settings, so
+  // it doesn't start or prolong a stream. No other packet changes them.
+  claim if command is :tune(tuning) and result is not :ignored | :refused(:too_many_senders) {
+    result is :accepted
+      and identical(@platform.settings, (old @platform.settings).tuned(tuning))
+      and identical(@platform.state, old @platform.state)
+      and identical(@platform.delivery, old @platform.delivery)
+  }
+
+  claim if command is not :tune(_) { identical(@platform.settings, old @platform.settings) }
+
+  // Otherwise nobody else can change a flight, unless it's standing still and they attach the
+  // bridge.
+  claim if is_intruder and command is not :tune(_) and not identical(@platform, old @platform) {
     command is :attach and (old @platform.motion).has_stopped_at_center()
   }
 
@@ -78,6 +90,7 @@ pub fn Station.tick(edit self) {
   claim is_within_one_tick(old @platform.motion.rig.legs, @platform.motion.rig.legs)
   claim if old @platform.state is :boarding { identical(@platform, old @platform) }
   claim identical(@senders, old @senders) and @streamer == old @streamer
+  claim identical(@platform.settings, old @platform.settings)
   claim @ticks == old @ticks + 1
 
   @platform.tick()

@@ -1,4 +1,5 @@
 import ./axes { Axes }
+import ./settings { Settings, Tuning }
 
 const ann = Endpoint { address: :v4(1), port: 5000 }
 const bob = Endpoint { address: :v4(1), port: 5001 }
@@ -44,6 +45,19 @@ test "another sender's `detach` or `attach` doesn't take over a flight" {
   expect station.receive(ann, 3, push) == :accepted
 }
 
+test "a tune from another sender changes only what it names, and doesn't take over a flight" {
+  var station = Station()
+  expect station.receive(ann, 1, :tune(Tuning { tilt: 4.0, lean: :within(2.0) })) == :accepted
+  _ = station.receive(ann, 2, :detach)
+  expect station.receive(ann, 3, push) == :accepted
+  station.tick()
+
+  expect station.receive(bob, 1, :tune(Tuning { lean: :off })) == :accepted
+  expect station.platform.settings == Settings { tilt: 4.0 }
+  expect station.receive(bob, 2, push) == :refused(:busy)
+  expect station.receive(ann, 4, push) == :accepted
+}
+
 test "a crowd of senders can't make the station forget one that spoke within two minutes" {
   var station = Station()
   for _ in 0..20_000 { station.tick() }
@@ -54,8 +68,9 @@ test "a crowd of senders can't make the station forget one that spoke within two
   newcomer = Endpoint { ..ann, port: 10_000 }
   for _ in 0..11_999 { station.tick() }
   expect station.receive(newcomer, 1, :detach) == :refused(:too_many_senders)
+  expect station.receive(newcomer, 1, :tune(Tuning { tilt: 4.0 })) == :refused(:too_many_senders)
   expect station.receive(ann, 1, :detach) == :ignored
-  expect station.platform.state is :boarding
+  expect station.platform.state is :boarding and station.platform.settings == Settings {}
 
   // That refusal didn't use up its number.
   station.tick()
@@ -63,7 +78,7 @@ test "a crowd of senders can't make the station forget one that spoke within two
 }
 
 type Number = Int where 1 <= it <= 8
-type Action = attach | detach | cue(surge: i8, yaw: i8) | wait(u8)
+type Action = attach | detach | cue(surge: i8, yaw: i8) | tune(tilt: u8) | wait(u8)
 
 fn Station.play(edit self, sender: Endpoint, number: Number, action: Action) {
   match action {
@@ -71,6 +86,7 @@ fn Station.play(edit self, sender: Endpoint, number: Number, action: Action) {
     :detach => _ = @receive(sender, number, :detach)
     :cue(surge, yaw) =>
       _ = @receive(sender, number, :cue(Axes { surge: F64(surge), yaw: F64(yaw) }))
+    :tune(tilt) => _ = @receive(sender, number, :tune(Tuning { tilt: F64(tilt % 16) }))
     :wait(ticks) => for _ in 0..ticks % 32 { @tick() }
   }
 }
