@@ -40,5 +40,10 @@ try:
     reply = ask(newcomer, "cue 1 0 0 -3 0 0 0")
     assert reply.startswith("refused 1 reason=too_many_senders "), reply
     assert " error=0.000000,0.000000,-3.000000,0.000000,0.000000,0.000000 " in reply, reply
+
+    reply = ask(newcomer, "tune 2 tilt=4")
+    assert reply.startswith("refused 2 reason=too_many_senders "), reply
+    reply = ask(newcomer, "settings")
+    assert reply.startswith("ok 0 ") and " tilt=15.000000 " in reply, reply
 finally:
     server.kill()

@@ -80,6 +80,16 @@ def fly(link):
             reply["cue"] = cue
 
 
+def tune(link):
+    """The longest tune that fits in a datagram, with the settings that ask the most of the legs."""
+    request = f"tune {next(numbers)} gain=2,2,2,2,2,2 fade=5,5,5,5,5,5 lean=15 tilt=14."
+    assert ask(link, request.ljust(1024, "9"))["verdict"] == "ok"
+    link.send(b"settings")
+    gain, fade = (",".join([f"{value:.6f}"] * 6) for value in (2, 5))
+    settings = link.recv(1024).decode().split()[2:]
+    assert settings == [f"gain={gain}", f"fade={fade}", "tilt=15.000000", "lean=15.000000"], settings
+
+
 def burst(link):
     """Cues that arrive within one tick are each answered, in order, with that tick's report. Only
     their errors differ, and by just as much as the cues do."""
@@ -148,6 +158,8 @@ try:
     ask(link, f"detach {next(numbers)}")
     fly(link)
     burst(link)
+    tune(link)
+    fly(link)
 
     flood(1, (f"cue {n} 10000 -10000 {n % 200 - 100} 0 0 0".encode() for n in itertools.count(1)))
     flood(0.5, itertools.cycle([b"\xff" * 1024, b"cue " * 16_000, b""]))
