@@ -78,9 +78,16 @@ pub fn Motion.step(edit self, request: Axes?, settings: Settings = Settings {}) 
 
   (pose, before) = (@rig.pose, @velocity)
   (velocity, softened) = @plan(request, settings)
+  prove if request is none { is_gentle(before, velocity) }
   @washout.record(request else Axes {}, settings)
+  prove if request is none { velocity.is_within(11.0, 11.0) }
+  prove if request is none { identical(velocity * 1.0, velocity) }
   kept = @rig.move(velocity)
   @velocity = if kept > 0.0 { velocity * kept } else { Axes {} }
+  prove if request is none and (old self).has_room_to_creep() {
+    identical(kept, 1.0) and identical(@velocity, velocity)
+  }
+
   Delivery {
     request: request else Axes {},
     felt: sensation.felt(pose, before, @velocity),
@@ -102,6 +109,9 @@ pub fn Motion.after_step(
 // Returns the velocity for the next tick, and the share of the jolt that's in it.
 fn Motion.plan(self, request: Axes?, settings: Settings) -> (Axes, F64) {
   claim 0.0 <= result.1 <= 1.0
+
+  // No setting has a say in how the deck settles.
+  claim if request is none { identical(result.0, @creeping_toward(Axes {})) }
 
   // A cue's jolt is weakened by one share for all six axes, and its tilt by another. Before that,
   // `lean` takes one share of roll, pitch and yaw, and none of the other three.

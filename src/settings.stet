@@ -31,6 +31,12 @@ pub data Tuning {
 }
 
 pub fn Settings.tuned(self, tuning: Tuning) -> Settings {
+  // Every setting that's named is taken, and the rest are left.
+  claim identical(result.gain, tuning.gain else @gain)
+  claim identical(result.fade, tuning.fade else @fade)
+  claim identical(result.tilt, tuning.tilt else @tilt)
+  claim identical(result.lean, tuning.lean else @lean)
+
   Settings {
     gain: tuning.gain else @gain,
     fade: tuning.fade else @fade,

@@ -1,7 +1,7 @@
 // Splits what the aircraft does into a jolt, which the deck gives by moving, and a sustained push,
 // which it gives by tilting.
 import vectors { vec2 }
-import ./axes { Axes }
+import ./axes { Axes, Axis }
 import ./rig { tick_seconds }
 import ./sensation { gravity }
 import ./settings { Settings }
@@ -24,6 +24,19 @@ pub fn Washout.record(edit self, request: Axes, settings: Settings) {
 // where that cancels a leftover tilt. Otherwise every bump would be followed by one the other way,
 // which the aircraft never had.
 pub fn Washout.jolt(self, request: Axes, pose: Axes, settings: Settings) -> Axes {
+  // Under any settings, a jolt goes the way that the aircraft's own cue has changed, or is nothing.
+  // So there's none on an axis whose cue has all lasted.
+  claim every axis: Axis {
+    (given, new) = (result.along(axis), (request - @sustained).along(axis))
+    (if given > 0.0 { new > 0.0 }) and (if given < 0.0 { new < 0.0 })
+  }
+
+  // And it's no larger than that change, times the gain.
+  claim every axis: Axis {
+    new = (request - @sustained).along(axis)
+    not (result.along(axis).abs() > (new * settings.gain.along(axis)).abs())
+  }
+
   aim = settings.with_gain(request)
   (change, missing) = (settings.with_gain(request - @sustained), aim - sensation.at_rest(pose))
   Axes.from(axis => {
