@@ -1,7 +1,7 @@
 # Notes
 
 ## Open questions
-None.
+- **May softening look ahead more carefully, though that would change a few flights with the starting settings?** With the deck far out in sway, low, rolled and yawed, it misjudges one leg, and uses up most of the 5 cm that it aims to keep. That isn't new, but a long `fade` makes it easier to reach. A search got a leg to within 8 mm of its end with the starting settings, and 5 mm when tuned. No flight was found that reaches the end. If one did, the leg would keep its limit, but the deck would stop with a bump, against rule 5. It's left as it is, since flights with the starting settings have to stay as they were.
 
 ## Rules that must always hold
 1. No leg is ever too long or too short, or moves too fast.
