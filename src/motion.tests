@@ -506,3 +506,38 @@ test "softening keeps the direction of what the gains leave of a jolt" {
   aim = Axes { surge: 15.0, sway: -24.0, roll: 3.0, pitch: -9.0, yaw: 2.25 }
   expect 0.1 < scale < 0.9 and felt.is_near(aim * scale, 0.01)
 }
+
+// What the pilot felt, at each tick, of a push that the aircraft didn't have.
+fn false_pushes(axis: Axis, settings: Settings, cue_at: fn(Int) -> Axes) -> List<F64> {
+  var motion = at_rest
+  List.filled_by(40 * second, tick => {
+    felt = motion.step(cue_at(tick), settings).felt.along(axis)
+    if felt * cue_at(tick).along(axis) > 0.0 { 0.0 } else { felt.abs() }
+  })
+}
+
+fn expect_measures(pushes: [F64], seconds: F64, peak: F64) {
+  expect (F64(pushes.count(push => push > 0.17)) * tick_seconds).is_near(seconds, 0.051)
+  expect (pushes.max() else 0.0).is_near(peak, 0.0051)
+}
+
+test "README.md's settings tame the roll and the rejected takeoff as it says" {
+  (settings, roll, takeoff, sustained) = each(
+    (Settings {}, (10.2, 3.00), (10.3, 2.61), 2.5),
+    (Settings { tilt: 4.0, lean: :within(2.0) }, (1.4, 0.33), (3.3, 0.75), 0.7),
+    (Settings { tilt: 2.0, lean: :within(1.0) }, (0.0, 0.16), (0.9, 0.41), 0.4),
+  )
+  sideways =
+    false_pushes(:sway, settings, tick => only(:roll, if tick < second { 0.4 } else { 0.0 }))
+  expect_measures(sideways, roll.0, roll.1)
+
+  wrong_way = false_pushes(:surge, settings, tick => {
+    only(:surge, if tick < 10 * second { 3.0 } else if tick < 20 * second { -3.0 } else { 0.0 })
+  })
+
+  expect_measures(wrong_way, takeoff.0, takeoff.1)
+
+  var motion = at_rest
+  expect motion.hold(Axes { surge: 3.0 }, 10 * second, settings).felt.surge
+    .is_near(sustained, 0.051)
+}
