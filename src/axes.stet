@@ -59,8 +59,16 @@ pub fn Axes.of(linear: Vec3<F64>, angular: Vec3<F64>) -> Axes {
   }
 }
 
-// Leaves surge, sway and heave as they are.
-pub fn Axes.with_turn_scaled(self, share: F64) -> Axes { Axes.of(@linear(), @angular() * share) }
+pub fn Axes.with_turn_scaled(self, share: F64) -> Axes {
+  claim identical(result, Axes {
+    ..self,
+    roll: @roll * share,
+    pitch: @pitch * share,
+    yaw: @yaw * share,
+  })
+
+  Axes.of(@linear(), @angular() * share)
+}
 
 // Whether no axis differs by more than `tolerance`.
 pub fn Axes.is_near(self, other: Axes, tolerance: F64) -> Bool {
