@@ -1,7 +1,7 @@
 # Notes
 
 ## Open questions
-- **May softening look ahead more carefully, though that would change a few flights with the starting settings?** With the deck far out in sway, low, rolled and yawed, it misjudges one leg, and uses up most of the 5 cm that it aims to keep. That isn't new, but a long `fade` makes it easier to reach. A search got a leg to within 8 mm of its end with the starting settings, and 5 mm when tuned. No flight was found that reaches the end. If one did, the leg would keep its limit, but the deck would stop with a bump, against rule 5. It's left as it is, since flights with the starting settings have to stay as they were.
+- **Should `motion=on` under a steady push give no jolt?** The ticket says that cues are then accepted as before. But playing a push that has gone on all along as a new one would be a jolt that the aircraft didn't have, against rule 10. So the rule is kept: a stream that ran through the switch is accepted at once, and only its changes from then on are jolts. `detach` isn't a setting, so with the motion on, a steady push still begins with a jolt when the bridge goes.
 
 ## Rules that must always hold
 1. No leg is ever too long or too short, or moves too fast.
@@ -16,12 +16,15 @@
 10. Changing the settings never gives the pilot a jolt that the aircraft didn't.
 11. A `tune` is taken whole or not at all.
 12. Rules 1, 5 and 6 hold under any settings.
+13. While the motion is off, no cue moves the deck, and it comes home.
+14. Only a `tune` that says so turns the motion back on.
+15. Every leg stays 4 cm from its ends.
 
 ## Other rules
 - One sender streams at a time. Another may take over once that one's last cue has run out, even while the platform is settling.
 - If several cues arrive within one tick, only the last is played. All get that tick's report, but each with its own error.
 - A refused packet uses up its number, except for `too_many_senders`. An invalid one doesn't.
-- `attach` doesn't bring the platform home. Stop the stream or send exact zeros, and wait, which can take about 20 s.
+- `attach` doesn't bring the platform home. Turn the motion off, stop the stream or send exact zeros, and wait, which can take about 20 s.
 - The deck parks once it's within about a micrometer of center, and takes up the rest in that tick. That feels like under 0.02 m/s², and isn't in `error`.
 - A sustained heave or turn can't be given, and shows in the error.
 - Cues aim to keep each leg 5 cm from its ends, and the deck within 0.45 m of center in surge and sway, 0.6 m in heave, 0.33 rad in roll and pitch, and 0.3 rad in yaw.
@@ -36,3 +39,7 @@
 - While the deck is farther off than `lean`, a turn toward the tilt is given. A turn away from it can only slow the creep back a little.
 - On a tilted deck, a yaw in the cabin's axes also changes the deck's roll or pitch. So `lean` fades it too, and `lean=0` gives a yaw only on a level deck.
 - If a `tune` has several mistakes, the advice is about the first setting at fault.
+- A cue that was accepted just before `motion=off`, in the same tick, still gets `ok`. It isn't played, and its error says so.
+- If the motion is off and on again within one tick, the running cue isn't dropped.
+- Turning the motion off ends the streamer's turn. Once it's on again, the first to send a cue is the streamer.
+- A stream has run through the switch if a cue, from anyone, was running or was refused while the motion was off, in the 250 ms before the first cue that's played. All of that first cue counts as having lasted, even if it's the peak of a bump. A refused cue's numbers are never used.
