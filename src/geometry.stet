@@ -37,10 +37,13 @@ fn center_height() -> F64 {
 // The rotation that takes a direction in the cabin to the same direction in the room.
 pub fn attitude(pose: Axes) -> Quat<F64> { Quat.from_euler(:zyx, pose.yaw, pose.pitch, pose.roll) }
 
-// In meters.
-pub fn leg_length(pose: Axes, leg: Leg) -> F64 {
-  (pose.linear() + attitude(pose).rotate(deck_joints[leg]) - floor_joints[leg]).length()
+// From the leg's joint on the floor to its joint on the deck, in the room's axes.
+pub fn leg_vector(pose: Axes, leg: Leg) -> Vec3<F64> {
+  pose.linear() + attitude(pose).rotate(deck_joints[leg]) - floor_joints[leg]
 }
+
+// In meters.
+pub fn leg_length(pose: Axes, leg: Leg) -> F64 { leg_vector(pose, leg).length() }
 
 pub fn leg_lengths(pose: Axes) -> [F64; leg_count] {
   claim every leg in 0..leg_count { identical(result[leg], leg_length(pose, leg)) }

@@ -427,25 +427,23 @@ test "a flight that's tuned as it goes needs no bump, and is followed by an unno
   motion.expect_unnoticed_return(random_settings(edit rng))
 }
 
-test "the flight that takes a leg nearest to its end is never cut short, and nor is its return" {
-  // A search found this. Far out in sway, softening's look ahead picks the wrong corner for one
-  // leg, and that uses up most of the reserve. NOTES.md asks the owner about it.
+test "a flight that slides a leg's top past its foot keeps the reserve, and so does its return" {
+  // A search found this. The second leg is shortest partway out in sway, and got within 8 mm of its
+  // end when softening only looked at the two extremes.
   settings = Settings { gain: Axes.from(_ => 2.0), fade: Axes.from(_ => 5.0), tilt: 0.0 }
+  last_ticks = each(400, 522)
   phases = [
     (Axes { surge: 0.96, sway: 1.01, heave: -0.43, roll: 0.16, pitch: 0.03, yaw: 2.39 }, 99),
     (Axes { surge: 0.04, sway: 0.83, heave: 0.01, roll: 0.02, pitch: -0.07, yaw: 0.22 }, 166),
     (Axes { surge: 0.06, sway: 0.43, heave: 1.03, roll: 0.87, pitch: 0.03, yaw: 0.77 }, 103),
-    (Axes { surge: -0.03, sway: 2.07, heave: 0.3, roll: 0.41, pitch: -0.5, yaw: 1.1 }, 522),
+    (Axes { surge: -0.03, sway: 2.07, heave: 0.3, roll: 0.41, pitch: -0.5, yaw: 1.1 }, last_ticks),
   ]
-  requests = phases.flat_map(((cue, ticks)) => List.filled(ticks, some(cue)))
   var motion = at_rest
-  for request in requests + List.filled_by(30 * second, _ => none) {
-    planned = motion.plan(request, settings).0
-    _ = motion.step(request, settings)
-    expect motion.velocity == planned
+  for (cue, ticks) in phases {
+    for _ in 0..ticks { motion.step_without_bump(cue, settings) }
   }
 
-  expect motion.is_at_rest()
+  motion.expect_unnoticed_return(settings)
 }
 
 test "under a steady cue whose jolt has faded, new settings only make the deck creep" (seed: Int) {

@@ -1,12 +1,13 @@
 // Weakens cues as the legs near their limits. It looks ahead, so that creeping alone can always
 // stop the deck in time, and the rig never has to stop it with a bump.
+import vectors { Vec3 }
 import ./axes { Axes, Axis }
 import ./creep
-import ./geometry { leg_count, leg_length, per_leg }
+import ./geometry { Leg, leg_count, leg_vector, per_leg }
 import ./rig { meters, tick_seconds }
 
-// The worst case ahead is found from the legs' leverage now. The reserves cover how that may
-// change.
+// The worst turn and the worst speed ahead are found from the legs' leverage now. The reserves
+// cover how that may change.
 const length_reserve = 0.05
 const speed_reserve = 0.05
 
@@ -54,8 +55,8 @@ fn Outlook.room(self, velocity: Axes, tilt: Axes) -> Room {
   speeds = Span.between(-creep.top_speed(), creep.top_speed()).including(velocity)
 
   [
-    per_leg(leg => longest - leg_length(poses.farthest(@leverage[leg]), leg)),
-    per_leg(leg => leg_length(poses.farthest(-@leverage[leg]), leg) - shortest),
+    per_leg(leg => longest - poses.longest_leg(leg, @leverage[leg])),
+    per_leg(leg => poses.shortest_leg(leg, @leverage[leg]) - shortest),
     per_leg(leg => fastest - speeds.farthest(@leverage[leg]).dot(@leverage[leg])),
     per_leg(leg => fastest + speeds.farthest(-@leverage[leg]).dot(@leverage[leg])),
     (max_travel - poses.high).array(),
@@ -102,4 +103,22 @@ fn Span.including(self, point: Axes) -> Span {
 // Returns the corner that most lengthens a leg with this leverage.
 fn Span.farthest(self, lever: Axes) -> Axes {
   Axes.from(axis => if lever.along(axis) > 0.0 { @high.along(axis) } else { @low.along(axis) })
+}
+
+// Leverage picks the turn, but can't pick the slide, since a leg whose top slides past its foot
+// gets shorter and then longer again.
+fn Span.longest_leg(self, leg: Leg, lever: Axes) -> F64 {
+  (low, high) = @leg_vectors(leg, @farthest(lever).angular())
+  low.abs().max(high.abs()).length()
+}
+
+fn Span.shortest_leg(self, leg: Leg, lever: Axes) -> F64 {
+  (low, high) = @leg_vectors(leg, @farthest(-lever).angular())
+  Vec3.zero<F64>().max(low).min(high).length()
+}
+
+// Returns the range of the leg's vector, as the deck slides about this span at one attitude.
+fn Span.leg_vectors(self, leg: Leg, angles: Vec3<F64>) -> (Vec3<F64>, Vec3<F64>) {
+  centered = leg_vector(Axes.of(Vec3.zero(), angles), leg)
+  (centered + @low.linear(), centered + @high.linear())
 }
