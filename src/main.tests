@@ -315,7 +315,7 @@ test "settings are tuned whole or not at all, at the bridge and in another's fli
   with_server(() => {
     udp_connect_to("console", 8090)
     expect send("sim", "settings")
-      == "ok 0 gain=1.000000,{ones} {first_fade} tilt=15.000000 lean=off\n"
+      == "ok 0 gain=1.000000,{ones} {first_fade} tilt=15.000000 lean=off motion=on\n"
     tuned = send("sim", "tune 1 tilt=4 gain=0.5,1,1,1,1,1")
     deck = "state=boarding pose={zeros} legs={centered} error={zeros} scale=1.000000"
     expect tuned == "ok 1 tick={field(tuned, "tick")} {deck}\n"
@@ -328,7 +328,7 @@ test "settings are tuned whole or not at all, at the bridge and in another's fli
 
     expect send("sim", "tune 1 tilt=3") == ""
     expect send("sim", "settings")
-      == "ok 1 gain=0.500000,{ones} {first_fade} tilt=4.000000 lean=off\n"
+      == "ok 1 gain=0.500000,{ones} {first_fade} tilt=4.000000 lean=off motion=on\n"
 
     _ = send("sim", "detach 2")
     first = send("sim", "cue 3 2 0 0 0 0 0")

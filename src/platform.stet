@@ -1,4 +1,5 @@
-// Decides when the platform may move: not with the bridge attached, and not on a stale cue.
+// Decides when the platform may move: not with the bridge attached, and not on a cue that's stale
+// or that the motion switch has turned off.
 import ./axes { Axes }
 import ./motion { Delivery, Motion, is_gentle }
 import ./rig { centered_legs, is_within_one_tick }
@@ -14,7 +15,7 @@ pub type State =
 
 pub type Command = cue(Axes) | attach | detach | tune(Tuning)
 
-pub type Refusal = bridge_attached | still_moving
+pub type Refusal = bridge_attached | motion_off | still_moving
 
 pub type Platform {
   pub readonly state: State = :boarding,
@@ -45,8 +46,18 @@ pub fn Platform.obey(edit self, command: Command) -> Refusal? {
     identical(@motion, old @motion) and identical(@delivery, old @delivery)
   }
 
-  // A cue is refused just when the bridge is attached, and only `detach` takes the bridge away.
-  claim if command is :cue(_) { (result is not none) == (old @state is :boarding) }
+  // A cue is refused just when the bridge is attached, or else when the motion is off.
+  claim if command is :cue(_) {
+    if old @state is :boarding {
+      result == :bridge_attached
+    } else if old @settings.motion is :off {
+      result == :motion_off
+    } else {
+      result is none
+    }
+  }
+
+  // Only `detach` takes the bridge away.
   claim if old @state is :boarding { (@state is :boarding) == (command is not :detach) }
   claim if command is :attach { (result is none) == (@state is :boarding) }
   claim if command is :attach and old @state is :parked { result is none }
@@ -76,6 +87,7 @@ pub fn Platform.obey(edit self, command: Command) -> Refusal? {
   match command {
     :cue(request) => {
       if @state is :boarding { return :bridge_attached }
+      if @settings.motion is :off { return :motion_off }
       @state = :cueing(request, cue_lifetime)
     }
     :attach => {
@@ -107,14 +119,17 @@ pub fn Platform.tick(edit self) {
   claim if @state is :cueing(_, after) { old @state is :cueing(_, before) and after < before }
 
   // The deck takes one step, for its cue or for silence, and that step is the one that's reported.
-  claim if old @state is :cueing(request, _) {
+  claim if old @state is :cueing(request, _) and old @settings.motion is :on {
     (next, delivery) = (old @motion).after_step(request, old @settings)
     identical(@motion, next)
       and identical(@delivery, delivery)
       and @state is :cueing(_, _) | :settling
   }
 
-  claim if old @state is :settling {
+  // With the motion off, a cue counts as silence, and is dropped.
+  spec is_silent =
+    old @state is :settling or (old @state is :cueing(_, _) and old @settings.motion is :off)
+  claim if is_silent {
     (next, delivery) = (old @motion).after_step(none, old @settings)
     match @state {
       :settling => identical(@motion, next) and identical(@delivery, delivery)
@@ -124,10 +139,11 @@ pub fn Platform.tick(edit self) {
   }
 
   // Silence gives the deck only a gentle acceleration.
-  claim if old @state is :settling and @state is not :parked and (old @motion).has_room_to_creep() {
+  claim if is_silent and @state is not :parked and (old @motion).has_room_to_creep() {
     is_gentle(old @motion.velocity, @motion.velocity)
   }
 
+  if @state is :cueing(_, _) and @settings.motion is :off { @state = :settling }
   match @state {
     :boarding | :parked => {}
     :cueing(request, ticks_left) => {

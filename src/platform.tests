@@ -105,3 +105,33 @@ test "a cue keeps the bridge off, even if the gains leave nothing of it" {
   expect platform.motion.is_at_rest() and platform.delivery.error() == push
   expect platform.obey(:attach) == :still_moving
 }
+
+test "with the motion off, the deck comes home just as in silence, whatever is streamed" {
+  var platform = detached()
+  platform.stream(Axes { surge: 2.0, sway: -1.0, heave: 1.0, yaw: 0.3 }, each(1, 20, 600))
+  expect platform.obey(:tune(Tuning { motion: :off })) is none
+  var silent = Platform { ..platform, state: :settling, settings: Settings {} }
+  for _ in 0..2000 {
+    expect platform.obey(:cue(push)) == :motion_off
+    platform.tick()
+    silent.tick()
+    expect platform == Platform { ..silent, settings: Settings { motion: :off } }
+  }
+
+  expect platform.state is :parked
+}
+
+test "the motion stays off through the bridge and other tunes" {
+  var platform = detached()
+  for command in [
+    Command.tune(Tuning { motion: :off }),
+    :attach,
+    :tune(Tuning { tilt: 4.0 }),
+    :detach,
+  ] {
+    expect platform.obey(command) is none
+    platform.tick()
+  }
+
+  expect platform.obey(:cue(push)) == :motion_off
+}

@@ -4,7 +4,7 @@ import ./motion { Delivery }
 import ./platform { Command, Platform, State }
 import ./rig
 import ./senders { Sequence }
-import ./settings { Degrees, FadeTimes, Gains, Lean, Settings, Tuning }
+import ./settings { Degrees, FadeTimes, Gains, Lean, Settings, Switch, Tuning }
 import ./station { Refusal, Station }
 
 // In m/s² or rad/s². That's a thousand g, which leaves room for a crash.
@@ -22,6 +22,7 @@ pub table Mistake  | advice: Str {
   bad_fade         | "give fade once, as six numbers from 0.05 to 5 joined by commas"
   bad_tilt         | "give tilt once, as a number from 0 to 15"
   bad_lean         | "give lean once, as a number from 0 to 15 or off"
+  bad_motion       | "give motion once, as on or off"
 }
 
 // Returns none for a datagram that isn't meant for this server. That gets no reply, since two
@@ -75,6 +76,7 @@ fn parse_tuning(words: [Str]) -> Tuning fails Mistake {
       "fade" => tuning.fade = once(tuning.fade, parse_fade_times(value), :bad_fade)
       "tilt" => tuning.tilt = once(tuning.tilt, parse_degrees(value), :bad_tilt)
       "lean" => tuning.lean = once(tuning.lean, parse_lean(value), :bad_lean)
+      "motion" => tuning.motion = once(tuning.motion, Switch.from_name(value), :bad_motion)
       else => fail :unknown_setting
     }
   }
@@ -121,6 +123,7 @@ fn describe(settings: Settings) -> Text {
     "fade={decimals(settings.fade.array())}",
     "tilt={decimal(settings.tilt)}",
     "lean={lean}",
+    "motion={settings.motion.name}",
   ]
   fields.join(" ")
 }
@@ -156,6 +159,7 @@ pub fn invalid(mistake: Mistake) -> Text { "invalid {mistake.advice}\n" }
 
 table reason(refusal: Refusal) -> Str {
   :unsafe(:bridge_attached) => "bridge_attached"
+  :unsafe(:motion_off)      => "motion_off"
   :unsafe(:still_moving)    => "still_moving"
   :busy                     => "busy"
   :too_many_senders         => "too_many_senders"

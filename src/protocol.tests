@@ -23,12 +23,16 @@ test "a tune gives its settings in any order, and each range includes its ends" 
   expect parse("tune 1 tilt=0 lean=15")
     == :numbered(1, :tune(Tuning { tilt: 0.0, lean: :within(15.0) }))
   expect parse("tune 1 lean=off\n") == :numbered(1, :tune(Tuning { lean: :off }))
+  expect parse("tune 1 motion=off") == :numbered(1, :tune(Tuning { motion: :off }))
+  expect parse("tune 1 motion=on tilt=4") == :numbered(1, :tune(Tuning { tilt: 4.0, motion: :on }))
 }
 
 // Returns the settings that the reply to this request names.
 fn blamed(request: Str) -> List<Str> {
   _ = parse(request) catch mistake {
-    return ["gain", "fade", "tilt", "lean"].filter(name => invalid(mistake).contains(name))
+    return ["gain", "fade", "tilt", "lean", "motion"].filter(
+      name => invalid(mistake).contains(name)
+    )
   }
 
   panic("the request is valid")
@@ -43,6 +47,7 @@ test "a bad value is blamed on its own setting, wherever it is in the tune" {
     ("fade", "1 0,1,1,1,1,1 1,1,0.049,1,1,1 1,1,1,5.001,1,1 1,1,1,1,inf,1 off"),
     ("tilt", "15.001 -0.001 nan 1e999 off 1,2 =3"),
     ("lean", "15.1 -0.001 nan OFF on"),
+    ("motion", "1 0 ON Off true on,off o"),
   )
   good = if name == "tilt" { "lean=3" } else { "tilt=3" }
   for bad in values.words().map(value => "{name}={value}") + ["{name}=", "{name}"] {
@@ -51,7 +56,7 @@ test "a bad value is blamed on its own setting, wherever it is in the tune" {
 }
 
 test "a setting that's given twice is at fault, even with the same value" {
-  setting = each("gain=1,1,1,1,1,1", "fade=1,1,1,1,1,1", "tilt=3", "lean=off")
+  setting = each("gain=1,1,1,1,1,1", "fade=1,1,1,1,1,1", "tilt=3", "lean=off", "motion=on")
   expect blamed("tune 1 {setting} {setting}") == [setting.cut('=').0]
 }
 
@@ -64,6 +69,7 @@ test "a tune needs a number, and one or more settings that are known" {
 test "the settings can be sent back in a tune, which sets them all" (
   shares: [u8; 14],
   is_off: Bool,
+  motion: Switch,
 ) {
   share = shares.map(byte => F64(byte) / 255.0)
   settings = Settings {
@@ -71,6 +77,7 @@ test "the settings can be sent back in a tune, which sets them all" (
     fade: Axes.from(axis => 0.05 + 4.95 * share[6 + Int(axis)]),
     tilt: 15.0 * share[12],
     lean: if is_off { :off } else { :within(15.0 * share[13]) },
+    motion,
   }
 
   some(:numbered(1, :tune(tuning))) = parse("tune 1 {describe(settings)}") else panic("no tune")
@@ -80,7 +87,10 @@ test "the settings can be sent back in a tune, which sets them all" (
 }
 
 test "no setting's value makes the parser panic" (bytes: List<u8>) {
-  _ = parse(concat(["tune 1 {each("", "gain=", "fade=1,1,1,1,1,", "lean=")}", bytes])) catch _ {
+  _ = parse(concat([
+    "tune 1 {each("", "gain=", "fade=1,1,1,1,1,", "lean=", "motion=")}",
+    bytes,
+  ])) catch _ {
     return
   }
 }
@@ -92,6 +102,7 @@ test "no datagram makes the parser panic" (verb: Bool, bytes: List<u8>) {
 test "a refusal gives its own reason" {
   (refusal, word) = each(
     (Refusal.unsafe(:bridge_attached), "bridge_attached"),
+    (Refusal.unsafe(:motion_off), "motion_off"),
     (Refusal.unsafe(:still_moving), "still_moving"),
     (Refusal.busy, "busy"),
     (Refusal.too_many_senders, "too_many_senders"),

@@ -5,6 +5,7 @@ pub type Gains = Axes where it.array().all(gain => 0.0 <= gain <= 2.0)
 pub type FadeTimes = Axes where it.array().all(seconds => 0.05 <= seconds <= 5.0)
 pub type Degrees = F64 where 0.0 <= it <= 15.0
 pub type Lean = off | within(Degrees)
+pub type Switch = on | off
 
 // The defaults are the values that the server starts with.
 pub data Settings {
@@ -16,6 +17,8 @@ pub data Settings {
   tilt: Degrees = 15.0,
   // How far a turn may carry the deck's roll or pitch from the tilt that's wanted.
   lean: Lean = :off,
+  // Whether cues are played at all.
+  motion: Switch = :on,
 }
 
 pub fn Settings.with_gain(self, cue: Axes) -> Axes {
@@ -28,6 +31,7 @@ pub data Tuning {
   fade: FadeTimes? = none,
   tilt: Degrees? = none,
   lean: Lean? = none,
+  motion: Switch? = none,
 }
 
 pub fn Settings.tuned(self, tuning: Tuning) -> Settings {
@@ -36,11 +40,13 @@ pub fn Settings.tuned(self, tuning: Tuning) -> Settings {
   claim identical(result.fade, tuning.fade else @fade)
   claim identical(result.tilt, tuning.tilt else @tilt)
   claim identical(result.lean, tuning.lean else @lean)
+  claim identical(result.motion, tuning.motion else @motion)
 
   Settings {
     gain: tuning.gain else @gain,
     fade: tuning.fade else @fade,
     tilt: tuning.tilt else @tilt,
     lean: tuning.lean else @lean,
+    motion: tuning.motion else @motion,
   }
 }

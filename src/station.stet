@@ -43,7 +43,8 @@ pub fn Station.receive(
   spec is_intruder = old @platform.state is :cueing(_, _) and old @streamer != sender
   claim @streamer == if result is :accepted and command is :cue(_) { sender } else { old @streamer }
   claim if result is not :ignored | :refused(:too_many_senders) {
-    (result is :refused(:busy)) == (is_intruder and command is :cue(_))
+    (result is :refused(:busy))
+      == (is_intruder and command is :cue(_) and old @platform.settings.motion is :on)
   }
 
   // Anyone that there's room for may tune, in any state. That changes nothing but the settings, so
@@ -63,10 +64,12 @@ pub fn Station.receive(
     command is :attach and (old @platform.motion).has_stopped_at_center()
   }
 
-  // Any other cue is played, unless the bridge is attached.
+  // Any other cue is played, unless the bridge is attached or the motion is off.
   claim if command is :cue(asked) and result is not :ignored | :refused(:too_many_senders | :busy) {
     if old @platform.state is :boarding {
       result is :refused(:unsafe(:bridge_attached))
+    } else if old @platform.settings.motion is :off {
+      result is :refused(:unsafe(:motion_off))
     } else {
       result is :accepted and @platform.state is :cueing(playing, 25) and identical(playing, asked)
     }
@@ -78,9 +81,10 @@ pub fn Station.receive(
     :no_room => return :refused(:too_many_senders)
   }
 
-  // Two streams at once would shake the cabin between them.
+  // Two streams at once would shake the cabin between them. With the motion off, neither plays.
   is_cue = command is :cue(_)
-  if is_cue and @platform.state is :cueing(_, _) and @streamer != sender { return :refused(:busy) }
+  is_playing = @platform.state is :cueing(_, _) and @platform.settings.motion is :on
+  if is_cue and is_playing and @streamer != sender { return :refused(:busy) }
   if @platform.obey(command) is some(reason) { return :refused(:unsafe(reason)) }
   if is_cue { @streamer = sender }
   :accepted

@@ -58,6 +58,21 @@ test "a tune from another sender changes only what it names, and doesn't take ov
   expect station.receive(ann, 4, push) == :accepted
 }
 
+test "with the motion off nobody is busy, and once it's on the first to send has the stream" {
+  var station = Station()
+  _ = station.receive(ann, 1, :detach)
+  expect station.receive(ann, 2, push) == :accepted
+  expect station.receive(bob, 1, :tune(Tuning { motion: :off })) == :accepted
+  expect station.receive(bob, 2, push) == :refused(:unsafe(:motion_off))
+  expect station.receive(ann, 3, push) == :refused(:unsafe(:motion_off))
+  station.tick()
+
+  expect station.receive(bob, 3, :tune(Tuning { motion: :on })) == :accepted
+  expect station.receive(ann, 3, push) == :ignored
+  expect station.receive(bob, 4, push) == :accepted
+  expect station.receive(ann, 4, push) == :refused(:busy)
+}
+
 test "a crowd of senders can't make the station forget one that spoke within two minutes" {
   var station = Station()
   for _ in 0..20_000 { station.tick() }

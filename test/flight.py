@@ -82,12 +82,13 @@ def fly(link):
 
 def tune(link):
     """The longest tune that fits in a datagram, with the settings that ask the most of the legs."""
-    request = f"tune {next(numbers)} gain=2,2,2,2,2,2 fade=5,5,5,5,5,5 lean=15 tilt=14."
+    request = f"tune {next(numbers)} gain=2,2,2,2,2,2 fade=5,5,5,5,5,5 lean=15 motion=on tilt=14."
     assert ask(link, request.ljust(1024, "9"))["verdict"] == "ok"
     link.send(b"settings")
     gain, fade = (",".join([f"{value:.6f}"] * 6) for value in (2, 5))
     settings = link.recv(1024).decode().split()[2:]
-    assert settings == [f"gain={gain}", f"fade={fade}", "tilt=15.000000", "lean=15.000000"], settings
+    expected = [f"gain={gain}", f"fade={fade}", "tilt=15.000000", "lean=15.000000", "motion=on"]
+    assert settings == expected, settings
 
 
 def burst(link):
