@@ -6,6 +6,7 @@ import server/scenarios { checkpoint, send_sigterm, udp_connect_to, wait, write_
 import ./axes { Axes }
 import ./instruments
 import ./motion
+import ./settings { Switch }
 
 with scenarios
 
@@ -138,7 +139,7 @@ test "a cue that's refused as busy gets its own error, and leaves the stream's a
 }
 
 type Sender = ann | bob | cy
-type Packet = cue([i8; 6]) | attach | detach | status | tune(gain: u8, lean: u8)
+type Packet = cue([i8; 6]) | attach | detach | status | tune(gain: u8, lean: u8) | switch(Switch)
 
 // A sender sends some packets, each once the last is answered, and then all are silent for a while.
 data Turn { sender: Sender, packets: Packets, silent_ticks: Pause = 0 }
@@ -146,7 +147,7 @@ type Packets = List<Packet> where it.size <= 6
 type Pause = Int where 0 <= it <= 32
 type Turns = List<Turn> where it.size <= 8
 
-data Exchange { cue: Axes? = none, reply: Text }
+data Exchange { cue: Axes? = none, switch: Switch? = none, reply: Text }
 
 fn Exchange.tick(self) -> Int {
   field(@reply, "tick").to_int() else panic("tick isn't a number")
@@ -164,6 +165,10 @@ fn exchange(sender: Sender, number: Int, packet: Packet) -> Exchange {
     :tune(gain, lean) => {
       gains = List.filled(6, "{F64(gain) / 128.0}").join(",")
       Exchange { reply: send(sender.name, "tune {number} gain={gains} lean={lean % 16}") }
+    }
+    :switch(to) => Exchange {
+      switch: to,
+      reply: send(sender.name, "tune {number} motion={to.name}"),
     }
   }
 }
@@ -198,10 +203,14 @@ fn check_every_error(turns: [Turn]) -> Set<Text> {
   (sent, watched) = tasks.all(() => take_turns(turns), () => watch(turns))
   reports = Map.of(watched, seen => (seen.tick(), seen.reply))
   var playing = Map<Int, Axes>(), reasons = Set<Text>()
+  switches = sent.filter(one => one.switch is not none)
   for one in sent {
     cue = one.cue else continue
     if one.reply.starts_with("ok ") {
-      for tick in one.tick()..one.tick() + 25 { playing[tick] = cue }
+      for tick in one.tick()..one.tick() + 25 {
+        if switches.last_where(tuned => tuned.tick() < tick)?.switch == :off { break }
+        playing[tick] = cue
+      }
     } else {
       reasons.add(field(one.reply, "reason"))
     }
@@ -232,6 +241,17 @@ test "every reply has its own error, at the bridge, in another's flight and on t
   with_server(() => {
     expect check_every_error(turns) == Set.of(["bridge_attached", "busy"])
   })
+}
+
+test "every reply has its own error, as the motion is switched off and on in a flight" {
+  (tumble, off, on) = (Packet.cue([24, -16, 8, 4, -6, 5]), Packet.switch(:off), Packet.switch(:on))
+  turns = [
+    Turn { sender: :ann, packets: [:detach, tumble, tumble, off, on], silent_ticks: 3 },
+    Turn { sender: :bob, packets: [off, tumble, :status], silent_ticks: 3 },
+    Turn { sender: :ann, packets: [tumble, :attach, on], silent_ticks: 3 },
+    Turn { sender: :ann, packets: [tumble, tumble], silent_ticks: 30 },
+  ]
+  with_server(() => { expect check_every_error(turns) == Set.of(["motion_off"]) })
 }
 
 test "every reply has its own error, whoever sends what" (is_detached: Bool, turns: Turns) {
@@ -432,6 +452,109 @@ test "of consoles that tune at once, each has its own setting, and one has all t
     reply = send("sim", "settings")
     expect field(reply, "tilt") == field(reply, "lean")
     expect field(reply, "gain") == zeros and numbers(reply, "fade") == List.filled(6, 2.0)
+  })
+}
+
+test "the motion switch is tuned like any setting, and refuses cues until it's on again" {
+  with_server(() => {
+    expect send("sim", "settings").ends_with(" tilt=15.000000 lean=off motion=on\n")
+    off = send("sim", "tune 1 motion=off")
+    expect off.starts_with("ok 1 ") and field(off, "state") == "boarding"
+    expect send("sim", "cue 2 1 0 0 0 0 0").starts_with("refused 2 reason=bridge_attached ")
+
+    for bad in ["tilt=4 motion=1", "motion=on motion=on", "motion="] {
+      advice = send("sim", "tune 3 {bad}")
+      expect advice.starts_with("invalid ") and advice.contains("motion")
+    }
+
+    expect send("sim", "tune 2 motion=on") == ""
+    current = send("sim", "settings")
+    expect current.starts_with("ok 2 ")
+    expect current.ends_with(" tilt=15.000000 lean=off motion=off\n")
+
+    detached = send("sim", "detach 3")
+    expect detached.starts_with("ok 3 ") and field(detached, "state") == "parked"
+    reply = send("sim", "cue 4 2 0 0 0 0 0")
+    start = "refused 4 reason=motion_off tick={field(reply, "tick")}"
+    deck = "state=parked pose={zeros} legs={centered}"
+    whole = "2.000000,0.000000,0.000000,0.000000,0.000000,0.000000"
+    expect reply == "{start} {deck} error={whole} scale=1.000000\n"
+    expect send("sim", "cue 4 2 0 0 0 0 0") == ""
+
+    tune("sim", 5, "motion=on tilt=4")
+    expect stream(100, _ => Axes {}).all(answer => answer.starts_with("ok "))
+    first = hold(Axes { surge: 2.0 }, 1)
+    expect field(first, "state") == "cueing" and field(first, "error") == zeros
+    expect field(first, "pose") == "0.000200,0.000000,0.000000,0.000000,0.000000,0.000000"
+  })
+}
+
+// Streams one cue, while a console acts. A refusal comes at once, so it's followed by a tick's
+// wait.
+fn stream_beside(cue: Axes, ticks: Int, console: fn()) -> List<Text> {
+  udp_connect_to("console", 8090)
+  _ = send("sim", "detach 1")
+  (replies, _) = tasks.all(
+    () => List.filled_by(ticks, at => {
+      reply = send("sim", cue_request(at + 2, cue))
+      if reply.starts_with("refused ") { wait(10ms) }
+      reply
+    }),
+    () => console(),
+  )
+  replies
+}
+
+// Each reply's reason, or "ok", with repeats left out.
+fn verdicts(replies: [Text]) -> List<Text> {
+  var words =
+    replies.map(reply => if reply.starts_with("ok ") { "ok" } else { field(reply, "reason") })
+  words.dedup()
+  words
+}
+
+test "a console brings the deck home and attaches the bridge, while the simulator streams on" {
+  with_server(() => {
+    replies = stream_beside(Axes { surge: 0.01 }, 800, () => {
+      wait(1s)
+      expect send("console", "attach 1").starts_with("refused 1 reason=still_moving ")
+      tune("console", 2, "motion=off")
+      expect send("console", "cue 3 0 0 0 0 0 0").starts_with("refused 3 reason=motion_off ")
+      wait(6s)
+      expect field(send("console", "status"), "state") == "parked"
+      expect send("console", "attach 4").starts_with("ok 4 ")
+    })
+
+    expect verdicts(replies) == ["ok", "motion_off", "bridge_attached"]
+  })
+}
+
+test "a tilted deck creeps home once the motion is off, and the bridge has to wait for it" {
+  with_server(() => {
+    replies = stream_beside(Axes { surge: 2.0 }, 500, () => {
+      wait(2s)
+      expect axes_in(send("console", "status"), "pose").pitch.is_near(0.072, 0.005)
+      tune("console", 1, "motion=off")
+      wait(20ms)
+      expect field(send("console", "status"), "state") == "settling"
+      wait(1980ms)
+      moving = send("console", "attach 2")
+      expect moving.starts_with("refused 2 reason=still_moving ")
+      expect axes_in(moving, "pose").pitch.is_near(0.039, 0.005)
+    })
+
+    expect verdicts(replies) == ["ok", "motion_off"]
+  })
+}
+
+test "a cue that's switched off before its tick is told that the pilot didn't feel it" {
+  with_server(() => {
+    _ = send("sim", "detach 1")
+    replies = send_burst(["cue 2 0 0 -5 0 0 0", "tune 3 motion=off"])
+    reply =
+      replies.first_where(reply => reply.starts_with("ok 2 ")) else panic("no reply to the cue")
+    expect field(reply, "state") == "parked" and field(reply, "pose") == zeros
+    expect numbers(reply, "error") == [0.0, 0.0, -5.0, 0.0, 0.0, 0.0]
   })
 }
 
