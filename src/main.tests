@@ -547,6 +547,20 @@ test "a tilted deck creeps home once the motion is off, and the bridge has to wa
   })
 }
 
+test "turning the motion back on during a steady pull doesn't bring its jolt back" {
+  with_server(() => {
+    replies = stream_beside(Axes { heave: -4.0 }, 800, () => {
+      wait(3s)
+      tune("console", 1, "motion=off")
+      wait(2s)
+      tune("console", 2, "motion=on")
+    })
+
+    expect verdicts(replies) == ["ok", "motion_off", "ok"]
+    expect replies[300..].all(reply => axes_in(reply, "error").heave.is_near(-4.0, 0.17))
+  })
+}
+
 test "a cue that's switched off before its tick is told that the pilot didn't feel it" {
   with_server(() => {
     _ = send("sim", "detach 1")

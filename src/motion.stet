@@ -95,6 +95,9 @@ pub fn Motion.step(edit self, request: Axes?, settings: Settings = Settings {}) 
   }
 }
 
+// Takes up a request that has gone on without the deck, so that only its changes are jolts.
+pub fn Motion.rejoin(edit self, request: Axes) { @washout.take_as_lasting(request) }
+
 // What `step` would do, for claims, which can't edit.
 pub fn Motion.after_step(
   self,

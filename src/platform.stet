@@ -5,7 +5,7 @@ import ./motion { Delivery, Motion, is_gentle }
 import ./rig { centered_legs, is_within_one_tick }
 import ./settings { Settings, Tuning }
 
-const cue_lifetime = 25  // ticks
+pub const cue_lifetime = 25  // ticks
 
 pub type State =
   | boarding  // at rest, with the bridge attached
@@ -108,6 +108,11 @@ fn Platform.is_still(self) -> Bool {
     :cueing(request, _) => request == Axes {} and @motion.is_at_rest()
     :settling => @motion.is_at_rest()
   }
+}
+
+// Treats the cue that's running as one that has lasted, so that it gives its tilt and no jolt.
+pub fn Platform.rejoin(edit self) {
+  if @state is :cueing(request, _) { @motion.rejoin(request) }
 }
 
 pub fn Platform.tick(edit self) {

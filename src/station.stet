@@ -1,6 +1,6 @@
 // All of the server's state. It decides whose packets reach the platform.
 import addr { Endpoint }
-import ./platform { Command, Platform }
+import ./platform { Command, Platform, cue_lifetime }
 import ./rig { is_within_one_tick }
 import ./senders { Senders, Sequence }
 
@@ -9,6 +9,8 @@ pub type Station {
   pub readonly platform: Platform = Platform(),
   pub readonly senders: Senders = Senders(),
   streamer: Endpoint? = none,  // who sent the latest cue that was accepted
+  // When the motion switch last held a cue back, unless another has been played since.
+  held_back_at: Size? = none,
 }
 
 pub fn Station.new() -> Station { Station {} }
@@ -81,8 +83,10 @@ pub fn Station.receive(
     :no_room => return :refused(:too_many_senders)
   }
 
-  // Two streams at once would shake the cabin between them. With the motion off, neither plays.
   is_cue = command is :cue(_)
+  if is_cue and @platform.settings.motion is :off { @held_back_at = @ticks }
+
+  // Two streams at once would shake the cabin between them. With the motion off, neither plays.
   is_playing = @platform.state is :cueing(_, _) and @platform.settings.motion is :on
   if is_cue and is_playing and @streamer != sender { return :refused(:busy) }
   if @platform.obey(command) is some(reason) { return :refused(:unsafe(reason)) }
@@ -97,6 +101,19 @@ pub fn Station.tick(edit self) {
   claim identical(@platform.settings, old @platform.settings)
   claim @ticks == old @ticks + 1
 
+  if @platform.state is :cueing(_, _) {
+    match @platform.settings.motion {
+      :off => @held_back_at = @ticks
+      :on => @rejoin_held_stream()
+    }
+  }
+
   @platform.tick()
   @ticks += 1
+}
+
+// A stream that ran on while the motion was off isn't new. Playing it as if it were would give the
+// pilot a jolt that the aircraft didn't have.
+fn Station.rejoin_held_stream(edit self) {
+  if @held_back_at.take() is some(tick) and @ticks - tick <= cue_lifetime { @platform.rejoin() }
 }

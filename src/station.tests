@@ -1,5 +1,6 @@
+import random
 import ./axes { Axes }
-import ./settings { Settings, Tuning }
+import ./settings { Settings, Switch, Tuning }
 
 const ann = Endpoint { address: :v4(1), port: 5000 }
 const bob = Endpoint { address: :v4(1), port: 5001 }
@@ -73,6 +74,127 @@ test "with the motion off nobody is busy, and once it's on the first to send has
   expect station.receive(ann, 4, push) == :refused(:busy)
 }
 
+fn Station.send(edit self, sender: Endpoint, command: Command) -> Verdict {
+  @receive(sender, @senders.last_sequence(sender) + 1, command)
+}
+
+fn Station.switch(edit self, motion: Switch) {
+  expect @send(bob, :tune(Tuning { motion })) == :accepted
+}
+
+// Ann sends the cue at every tick, or if there's none, is silent.
+fn Station.stream(edit self, cue: Axes?, ticks: Int) {
+  for _ in 0..ticks {
+    if cue is some(request) { _ = @send(ann, :cue(request)) }
+    @tick()
+  }
+}
+
+fn detached() -> Station {
+  var station = Station()
+  expect station.send(ann, :detach) == :accepted
+  station
+}
+
+test "under a steady stream, switching the motion off and on only makes the deck creep" (
+  seed: Int,
+) {
+  set_time_limit(120s)
+  var station = detached(), rng = random.new(seed)
+  size = F64(10).pow(rng.float() * 5.0 - 1.0)
+  cue = Axes.from(_ => size * (rng.float() * 2.0 - 1.0))
+  _ = station.send(bob, :tune(Tuning { fade: Axes.from(_ => 0.05) }))
+
+  // The stream may begin with the motion off, and may be as slow as a stream can be.
+  station.switch(Switch.all[rng.below(2)])
+  station.stream(cue, 200)
+  period = [1, 2, 10, 25][rng.below(4)]
+  for _ in 0..12 {
+    station.switch(Switch.all[rng.below(2)])
+    for _ in 0..[0, 1, 5, 24, 26, 300][rng.below(6)] {
+      before = station.platform.motion.velocity
+      station.stream(if station.ticks % period == 0 { cue } else { none }, 1)
+      change = (station.platform.motion.velocity - before) / 0.01
+      expect change.linear().length() < 0.17 and change.angular().max_abs_component() < 0.0701
+    }
+  }
+}
+
+test "a stream that ran through the switch gets its tilt back, and its next change is a jolt" {
+  steady = Axes { surge: 1.0 }
+  var station = detached()
+  station.stream(steady, 200)
+  station.switch(:off)
+  station.stream(steady, each(1, 100, 2000))
+  station.switch(:on)
+  station.stream(steady, 1500)
+  expect station.platform.delivery.felt.surge.is_near(1.0, 1e-3)
+
+  station.stream(Axes { ..steady, sway: 1.0 }, 1)
+  expect station.platform.delivery.felt.sway.is_near(1.0, 1e-3)
+}
+
+test "a stream's changes are jolts from its second cue after the switch" {
+  var station = detached()
+  station.switch(:off)
+  station.stream(Axes { heave: -1.0 }, 100)
+  station.switch(:on)
+  station.stream(Axes { heave: -1.0 }, 1)
+  expect station.platform.delivery.felt == Axes {}
+  station.stream(Axes { heave: -3.0 }, 1)
+  expect station.platform.delivery.felt.is_near(Axes { heave: -2.0 }, 1e-9)
+}
+
+test "a stream that begins after the motion is back on begins with its jolt" {
+  cue = Axes { surge: 2.0 }
+  (refused, silent_ticks) = each((0, 0), (0, 25), (100, 25))
+  var station = detached()
+  station.switch(:off)
+  station.stream(cue, refused)
+  station.stream(none, silent_ticks)
+  station.switch(:on)
+  station.stream(cue, 1)
+  expect station.platform.delivery.felt.is_near(cue, 1e-9)
+}
+
+test "a stream that's refused at the bridge with the motion off gives no jolt either" {
+  var station = Station()
+  station.switch(:off)
+  station.stream(Axes { surge: 2.0 }, 100)
+  _ = station.send(bob, :detach)
+  station.switch(:on)
+  station.stream(Axes { surge: 2.0 }, 1)
+  expect station.platform.state is :cueing(_, _) and station.platform.delivery.felt.surge == 0.0
+}
+
+test "what the refused cues asked for makes no difference to the flight that follows" {
+  next = each(none, some(Axes {}), some(Axes { surge: 1.0, heave: -1.0 }))
+  platforms = [Axes {}, Axes.from(_ => 5.0), Axes.from(_ => -5.0)].map(refused => {
+    var station = detached()
+    station.switch(:off)
+    station.stream(refused, 100)
+    station.switch(:on)
+    station.stream(next, 100)
+    station.platform
+  })
+
+  expect platforms.all(flown => flown == platforms[0])
+}
+
+test "tuning the motion to the value that it has changes nothing" {
+  (motion, cue) = (each(Switch.all), Axes { surge: 2.0, roll: 0.1 })
+  var plain = detached()
+  plain.stream(cue, 5)
+  plain.switch(motion)
+  var retuned = copy plain
+  for _ in 0..50 {
+    retuned.switch(motion)
+    plain.stream(cue, 1)
+    retuned.stream(cue, 1)
+    expect retuned.platform == plain.platform
+  }
+}
+
 test "a crowd of senders can't make the station forget one that spoke within two minutes" {
   var station = Station()
   for _ in 0..20_000 { station.tick() }
@@ -93,7 +215,7 @@ test "a crowd of senders can't make the station forget one that spoke within two
 }
 
 type Number = Int where 1 <= it <= 8
-type Action = attach | detach | cue(surge: i8, yaw: i8) | tune(tilt: u8) | wait(u8)
+type Action = attach | detach | cue(surge: i8, yaw: i8) | tune(tilt: u8) | switch(Switch) | wait(u8)
 
 fn Station.play(edit self, sender: Endpoint, number: Number, action: Action) {
   match action {
@@ -102,6 +224,7 @@ fn Station.play(edit self, sender: Endpoint, number: Number, action: Action) {
     :cue(surge, yaw) =>
       _ = @receive(sender, number, :cue(Axes { surge: F64(surge), yaw: F64(yaw) }))
     :tune(tilt) => _ = @receive(sender, number, :tune(Tuning { tilt: F64(tilt % 16) }))
+    :switch(motion) => _ = @receive(sender, number, :tune(Tuning { motion }))
     :wait(ticks) => for _ in 0..ticks % 32 { @tick() }
   }
 }

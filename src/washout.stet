@@ -20,6 +20,9 @@ pub fn Washout.record(edit self, request: Axes, settings: Settings) {
   )
 }
 
+// For a request that has gone on unrecorded, so that none of it is new.
+pub fn Washout.take_as_lasting(edit self, request: Axes) { @sustained = request }
+
 // Returns the part of the request that's new, with its gain. It's only larger than what's aimed for
 // where that cancels a leftover tilt. Otherwise every bump would be followed by one the other way,
 // which the aircraft never had.
