@@ -96,7 +96,16 @@ pub fn Motion.step(edit self, request: Axes?, settings: Settings = Settings {}) 
 }
 
 // Takes up a request that has gone on without the deck, so that only its changes are jolts.
-pub fn Motion.rejoin(edit self, request: Axes) { @washout.take_as_lasting(request) }
+pub fn Motion.rejoin(edit self, request: Axes) {
+  claim identical(@rig, old @rig) and identical(@velocity, old @velocity)
+  claim @has_no_jolt_for(request)
+
+  @washout.take_as_lasting(request)
+}
+
+pub spec fn Motion.has_no_jolt_for(self, request: Axes) -> Bool {
+  @washout.has_no_jolt_for(request)
+}
 
 // What `step` would do, for claims, which can't edit.
 pub fn Motion.after_step(

@@ -112,6 +112,11 @@ fn Platform.is_still(self) -> Bool {
 
 // Treats the cue that's running as one that has lasted, so that it gives its tilt and no jolt.
 pub fn Platform.rejoin(edit self) {
+  claim identical(@state, old @state) and identical(@settings, old @settings)
+  claim identical(@motion.rig, old @motion.rig)
+    and identical(@motion.velocity, old @motion.velocity)
+  claim if @state is :cueing(request, _) { @motion.has_no_jolt_for(request) }
+
   if @state is :cueing(request, _) { @motion.rejoin(request) }
 }
 

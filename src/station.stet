@@ -1,5 +1,6 @@
 // All of the server's state. It decides whose packets reach the platform.
 import addr { Endpoint }
+import ./axes { Axes }
 import ./platform { Command, Platform, cue_lifetime }
 import ./rig { is_within_one_tick }
 import ./senders { Senders, Sequence }
@@ -60,6 +61,13 @@ pub fn Station.receive(
 
   claim if command is not :tune(_) { identical(@platform.settings, old @platform.settings) }
 
+  // Only a tune that says so turns the motion back on, and until then no cue is accepted.
+  claim if old @platform.settings.motion is :off and @platform.settings.motion is :on {
+    result is :accepted and command is :tune(tuning) and tuning.motion == :on
+  }
+
+  claim if old @platform.settings.motion is :off and command is :cue(_) { result is not :accepted }
+
   // Otherwise nobody else can change a flight, unless it's standing still and they attach the
   // bridge.
   claim if is_intruder and command is not :tune(_) and not identical(@platform, old @platform) {
@@ -100,6 +108,17 @@ pub fn Station.tick(edit self) {
   claim identical(@senders, old @senders) and @streamer == old @streamer
   claim identical(@platform.settings, old @platform.settings)
   claim @ticks == old @ticks + 1
+
+  // With the motion off, no cue outlasts a tick, and the deck stays at center or moves as it does
+  // in silence, whatever was asked of it.
+  claim if @platform.settings.motion is :off {
+    (silent, _) = (old @platform.motion).after_step(none, @platform.settings)
+    match @platform.state {
+      :boarding | :parked => @platform.motion.rig.pose == Axes {}
+      :settling => identical(@platform.motion, silent)
+      :cueing(_, _) => false
+    }
+  }
 
   if @platform.state is :cueing(_, _) {
     match @platform.settings.motion {

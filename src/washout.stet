@@ -21,7 +21,18 @@ pub fn Washout.record(edit self, request: Axes, settings: Settings) {
 }
 
 // For a request that has gone on unrecorded, so that none of it is new.
-pub fn Washout.take_as_lasting(edit self, request: Axes) { @sustained = request }
+pub fn Washout.take_as_lasting(edit self, request: Axes) {
+  claim @has_no_jolt_for(request)
+
+  @sustained = request
+}
+
+// Whether this request would give no jolt on any axis, at any pose and under any settings.
+pub spec fn Washout.has_no_jolt_for(self, request: Axes) -> Bool {
+  every pose: Axes, settings: Settings, axis: Axis {
+    not (@jolt(request, pose, settings).along(axis).abs() > 0.0)
+  }
+}
 
 // Returns the part of the request that's new, with its gain. It's only larger than what's aimed for
 // where that cancels a leftover tilt. Otherwise every bump would be followed by one the other way,
