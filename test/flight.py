@@ -91,6 +91,17 @@ def tune(link):
     assert settings == expected, settings
 
 
+def switch_off_and_on(link):
+    """The stream goes on throughout, and resumes on a deck that hasn't yet parked."""
+    assert ask(link, f"tune {next(numbers)} motion=off")["verdict"] == "ok"
+    for _ in range(50):
+        time.sleep(TICK)
+        reply = ask(link, f"cue {next(numbers)} 10000 -10000 10000 -10000 10000 -10000")
+        assert reply["reason"] == "motion_off", reply
+    assert reply["state"] == "settling", reply
+    assert ask(link, f"tune {next(numbers)} motion=on")["verdict"] == "ok"
+
+
 def burst(link):
     """Cues that arrive within one tick are each answered, in order, with that tick's report. Only
     their errors differ, and by just as much as the cues do."""
@@ -160,6 +171,7 @@ try:
     fly(link)
     burst(link)
     tune(link)
+    switch_off_and_on(link)
     fly(link)
 
     flood(1, (f"cue {n} 10000 -10000 {n % 200 - 100} 0 0 0".encode() for n in itertools.count(1)))
