@@ -1,7 +1,7 @@
 # Notes
 
 ## Open questions
-- **Should `motion=on` under a steady push give no jolt?** The ticket says that cues are then accepted as before. But playing a push that has gone on all along as a new one would be a jolt that the aircraft didn't have, against rule 10. So the rule is kept: a stream that ran through the switch is accepted at once, and only its changes from then on are jolts. `detach` isn't a setting, so with the motion on, a steady push still begins with a jolt when the bridge goes.
+None.
 
 ## Rules that must always hold
 1. No leg is ever too long or too short, or moves too fast.

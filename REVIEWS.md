@@ -26,10 +26,10 @@ NOTES.md does say that the first cue counts as having lasted, "even if it's the 
 
 **A milder case, with `fade`.** Tune `fade=0.25,0.25,0.25,0.1,1,1`, stream R = 0.5 cos(2πi/50) for 5 s, and tune the roll's fade to 1, five ticks after a peak. The deck rolls to 0.038 rad at up to 3.6°/s, with a false push of 0.37 m/s² that's felt for 2.2 s. With either fade kept throughout, it stays within 0.005 rad.
 
-### For the owner to decide
-These are gaps that README.md or NOTES.md already names. Each was seen, and could hurt a user.
+### Closed by the owner, as they stand
+Each was seen, and could hurt a user. README.md gives them as limits.
 1. **A full table locks the console out of the motion switch.** With 10,000 senders known and A streaming, a new console's `tune 1 motion=off` is refused as `too_many_senders`, and the flight goes on. Should `motion=off` always get through?
-2. **One cue from someone else brings the jolt back.** A streams `2 0 0 0 0 0` through the switch. Just after `motion=on`, B sends one cue of zeros. A is refused as `busy` for 250 ms, and then its steady push begins with the whole jolt of 2 m/s². The push begins the same way if the bridge goes with the motion on, which is the open question in NOTES.md.
+2. **One cue from someone else brings the jolt back.** A streams `2 0 0 0 0 0` through the switch. Just after `motion=on`, B sends one cue of zeros. A is refused as `busy` for 250 ms, and then its steady push begins with the whole jolt of 2 m/s². The push begins the same way if the bridge goes with the motion on.
 3. **One refused cue from someone else takes a new stream's first jolt away.** B's cue of zeros is refused as `motion_off`, and the motion is turned on at once. A's first cue ever, `2 0 0 0 0 0`, then gets no jolt, and only a slow tilt. Its error does say so.
 
 ## 2027-01-09, at abd833c
@@ -83,8 +83,8 @@ An irregular buffet did it too. README.md's `tilt=2 lean=1` didn't. With a yaw b
 
 **What it did.** In three runs of three, the cue got `ok 2 tick=11`, which is 3 s before it was sent. The `status` had `tick=310 state=settling`, with the deck already 39 cm forward.
 
-### For the owner to decide
-README.md or NOTES.md already names these gaps. Each was seen, and could hurt a user.
+### Closed by the owner, as they stand
+Each was seen, and could hurt a user. README.md gives them as limits.
 1. **A stop can be ignored with no reply.** A console that has followed "Stopping a flight" once, and sends `tune 1 motion=off` again from the same port, is ignored, and the flight goes on. So is a one-line command that gets a port which an earlier one had, however long ago. In one trial that first happened on the 203rd command. Should a stop with an old number be obeyed, or at least answered?
 2. **A delayed `detach` takes the bridge away from people who are boarding.** B's `attach 1` is accepted, A's `detach 1` arrives after it, and A's next cue moves the deck. Should an `attach` outrank a `detach` that was sent before it?
 3. **A restart undoes a stop and the tuning.** After `tilt=2 lean=1` and `motion=off`, a restarted server has `tilt=15 lean=off motion=on`. The bridge does hold the stream off, but the next `detach` flies it untamed, and a cue's reply doesn't show the settings. Should they be saved, or the motion start off?
