@@ -597,3 +597,48 @@ test "SIGTERM stops the server at once" {
     expect since.exit_codes() == [0] and checkpoint().at - since.at < 1000
   })
 }
+
+// A buffet of 5 Hz, which begins at its peak.
+fn buffet(seconds: F64) -> F64 { (10.0 * pi * seconds).cos() }
+
+// The farthest that the deck is from center on each axis, in any of the replies.
+fn farthest(replies: [Text]) -> Axes {
+  poses = replies.map(reply => axes_in(reply, "pose"))
+  Axes.from(axis => poses.map(pose => pose.along(axis).abs()).max() else panic("no replies"))
+}
+
+test "a stream that stops in a buffet leaves the deck about where it was" {
+  set_time_limit(120s)
+  (peak, last) = (each(Axes { roll: 1.0 }, Axes { heave: 2.0 }), each(300..310))
+  with_server(() => {
+    _ = send("sim", "detach 1")
+    var replies = stream(last + 1, t => peak * buffet(t))
+    while field(replies[replies.size - 1], "state") != "parked" {
+      wait(50ms)
+      replies.push(send("sim", "status"))
+      expect replies.size < 1000
+    }
+
+    expect farthest(replies).roll.to_degrees() < 1.0 and farthest(replies).heave < 0.1
+  })
+}
+
+test "a lone cue and a slow stream are played" {
+  with_server(() => {
+    _ = send("sim", "detach 1")
+    first = send("sim", "cue 2 2 0 0 0 0 0")
+    expect field(first, "pose") == "0.000200,0.000000,0.000000,0.000000,0.000000,0.000000"
+    expect field(first, "error") == zeros
+
+    for number in 3..23 {
+      wait(85ms)
+      expect field(send("sim", "status"), "state") == "cueing"
+      _ = send("sim", "cue {number} 2 0 0 0 0 0")
+    }
+
+    last = Exchange { reply: send("sim", "status") }
+    expect last.tick() == Exchange { reply: first }.tick() + 200
+    pose = axes_in(last.reply, "pose")
+    expect pose.surge.is_near(0.37, 0.03) and pose.pitch.is_near(0.072, 0.005)
+  })
+}
