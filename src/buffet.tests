@@ -1,0 +1,104 @@
+// A buffet shakes the deck where it is, and doesn't carry it away. These draw buffets from all that
+// README.md says the platform copes with, fly them through a station, and judge by its poses.
+import addr { Endpoint }
+import math { tau }
+import random
+import ./axes { Axes }
+import ./platform { Command }
+import ./station { Station }
+
+// README.md's strongest buffet, at 5 Hz or faster.
+const strongest = Axes { surge: 2.0, sway: 2.0, heave: 2.0, roll: 1.0, pitch: 1.0, yaw: 1.0 }
+
+data Wave { peak: Axes, hertz: F64, phase: Axes }
+
+data Buffet { waves: List<Wave> }
+
+// Half of these are at an end of the range.
+fn draw(edit rng: random.Rng, low: F64, high: F64) -> F64 {
+  [low, high, low + (high - low) * rng.float(), low + (high - low) * rng.float()][rng.below(4)]
+}
+
+// Up to three waves share the strength, each on some of the axes.
+fn Buffet.random(edit rng: random.Rng) -> Buffet {
+  count = 1 + rng.below(3)
+  waves = List.filled_by(count, _ => {
+    hertz = if rng.below(2) == 0 { draw(edit rng, 2.0, 5.0) } else { draw(edit rng, 5.0, 20.0) }
+    limit = strongest * (min(hertz / 5.0, 1.0) / F64(count))
+    peak = Axes.from(axis => draw(edit rng, 0.0, limit.along(axis)))
+    Wave { peak, hertz, phase: Axes.from(_ => tau * rng.float()) }
+  })
+
+  Buffet { waves }
+}
+
+fn Buffet.at(self, seconds: F64) -> Axes {
+  Axes.from(axis => @waves.sum(wave => {
+    wave.peak.along(axis) * (tau * wave.hertz * seconds + wave.phase.along(axis)).cos()
+  }))
+}
+
+// A station, and the deck's pose after each of its ticks.
+type Flight { station: Station = Station(), poses: List<Axes> = [] }
+
+fn Flight.new() -> Flight {
+  var flight = Flight {}
+  flight.send(:detach)
+  flight
+}
+
+fn Flight.send(edit self, command: Command) {
+  sender = Endpoint { address: :v4(1), port: 5000 }
+  _ = @station.receive(sender, @station.senders.last_sequence(sender) + 1, command)
+}
+
+fn Flight.wait(edit self, ticks: Int) {
+  for _ in 0..ticks {
+    @station.tick()
+    @poses.push(@station.platform.motion.rig.pose)
+  }
+}
+
+// Sends a cue every `period` ticks, given the flight's time in seconds.
+fn Flight.stream(edit self, ticks: Int, cue_at: fn(F64) -> Axes, period: Int = 1) {
+  for tick in 0..ticks {
+    if tick % period == 0 { @send(:cue(cue_at(F64(@poses.size) / 100.0))) }
+    @wait(1)
+  }
+}
+
+// README.md's bounds on where a buffet takes the deck. They're doubled if the stream starts or
+// stops twice within 2 s.
+fn expect_near_center(poses: [Axes], times: F64 = 1.0) {
+  meters = poses.map(pose => pose.linear().max_abs_component()).max() else panic("no poses")
+  radians = poses.map(pose => pose.angular().max_abs_component()).max() else panic("no poses")
+  expect meters < 0.08 * times and radians.to_degrees() < 1.5 * times
+}
+
+test "a buffet doesn't carry the deck away, whenever its stream stops" (seed: Int) {
+  set_time_limit(120s)
+  var flight = Flight(), rng = random.new(seed)
+  (buffet, period) = (Buffet.random(edit rng), 1 + rng.below(2))
+  ticks = 3 + rng.below(400)
+  flight.stream(ticks, t => buffet.at(t), period)
+  flight.wait(1500)
+  expect_near_center(flight.poses, times: if ticks < 200 { 2.0 } else { 1.0 })
+  expect flight.station.platform.state is :parked
+}
+
+test "a buffet doesn't carry the deck away, however its stream pauses or stutters" (seed: Int) {
+  set_time_limit(120s)
+  var flight = Flight(), rng = random.new(seed)
+  (buffet, period) = (Buffet.random(edit rng), 1 + rng.below(2))
+  for _ in 0..3 {
+    flight.stream(200 + rng.below(100), t => buffet.at(t), period)
+    flight.wait([rng.below(25), 25, 100][rng.below(3)])
+  }
+
+  // The last cue may come long after the others.
+  flight.stream(200, t => buffet.at(t), period)
+  flight.wait(rng.below(23))
+  flight.stream(1, t => buffet.at(t))
+  flight.wait(300)
+  expect_near_center(flight.poses, times: 2.0)
+}
