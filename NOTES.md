@@ -19,10 +19,13 @@ None.
 13. While the motion is off, no cue moves the deck, and it comes home.
 14. Only a `tune` that says so turns the motion back on.
 15. Every leg stays 4 cm from its ends.
+16. A buffet shakes the deck where it is, and doesn't carry it away, within the limits that README.md gives.
+17. That's so when the stream stops, under `lean`, and across a change of settings.
 
 ## Other rules
 - One sender streams at a time. Another may take over once that one's last cue has run out, even while the platform is settling.
 - If several cues arrive within one tick, only the last is played. All get that tick's report, but each with its own error.
+- A jolt doesn't fade while its cue is overdue. The rest of it is given if the next cue comes in time.
 - A refused packet uses up its number, except for `too_many_senders`. An invalid one doesn't.
 - `attach` doesn't bring the platform home. Turn the motion off, stop the stream or send exact zeros, and wait, which can take about 20 s.
 - The deck parks once it's within about a micrometer of center, and takes up the rest in that tick. That feels like under 0.02 m/s², and isn't in `error`.

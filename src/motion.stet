@@ -51,8 +51,15 @@ pub spec fn is_gentle(before: Axes, after: Axes) -> Bool {
     and (after - before).linear().length_squared() < 0.0017 * 0.0017
 }
 
-// With no request, the deck only creeps toward center.
-pub fn Motion.step(edit self, request: Axes?, settings: Settings = Settings {}) -> Delivery {
+// With no request, the deck only creeps toward center. If the next request is overdue, this one
+// keeps its tilt and gives no jolt, since it may be the peak of a buffet that has long since
+// passed.
+pub fn Motion.step(
+  edit self,
+  request: Axes?,
+  settings: Settings = Settings {},
+  is_overdue: Bool = false,
+) -> Delivery {
   claim is_within_one_tick(old @rig.legs, @rig.legs)
 
   // The velocity is the one that the deck really moved at.
@@ -64,7 +71,7 @@ pub fn Motion.step(edit self, request: Axes?, settings: Settings = Settings {}) 
 
   // The rig can weaken the plan further, but only as a whole, and `scale` counts both shares.
   claim {
-    (planned, softened) = (old self).plan(request, settings)
+    (planned, softened) = (old self).plan(request, settings, is_overdue)
     any kept: F64 {
       0.0 <= kept <= 1.0
         and identical(result.scale, softened * kept)
@@ -77,9 +84,9 @@ pub fn Motion.step(edit self, request: Axes?, settings: Settings = Settings {}) 
   }
 
   (pose, before) = (@rig.pose, @velocity)
-  (velocity, softened) = @plan(request, settings)
+  (velocity, softened) = @plan(request, settings, is_overdue)
   prove if request is none { is_gentle(before, velocity) }
-  @washout.record(request else Axes {}, settings)
+  @washout.record(@jolting(request else Axes {}, is_overdue), settings)
   prove if request is none { velocity.is_within(11.0, 11.0) }
   prove if request is none { identical(velocity * 1.0, velocity) }
   kept = @rig.move(velocity)
@@ -112,14 +119,15 @@ pub fn Motion.after_step(
   self,
   request: Axes?,
   settings: Settings = Settings {},
+  is_overdue: Bool = false,
 ) -> (Motion, Delivery) {
   var next = self
-  delivery = next.step(request, settings)
+  delivery = next.step(request, settings, is_overdue)
   (next, delivery)
 }
 
 // Returns the velocity for the next tick, and the share of the jolt that's in it.
-fn Motion.plan(self, request: Axes?, settings: Settings) -> (Axes, F64) {
+fn Motion.plan(self, request: Axes?, settings: Settings, is_overdue: Bool = false) -> (Axes, F64) {
   claim 0.0 <= result.1 <= 1.0
 
   // No setting has a say in how the deck settles.
@@ -128,7 +136,8 @@ fn Motion.plan(self, request: Axes?, settings: Settings) -> (Axes, F64) {
   // A cue's jolt is weakened by one share for all six axes, and its tilt by another. Before that,
   // `lean` takes one share of roll, pitch and yaw, and none of the other three.
   claim if request is some(requested) {
-    jolt = sensation.acceleration_for(@rig.pose, @washout.jolt(requested, @rig.pose, settings))
+    felt = @washout.jolt(@jolting(requested, is_overdue), @rig.pose, settings)
+    jolt = sensation.acceleration_for(@rig.pose, felt)
     any tilt_share: F64, turn_share: F64 {
       creeping = @creeping_toward(@washout.tilt(requested, settings) * tilt_share)
       kick = (jolt * tick_seconds).with_turn_scaled(turn_share)
@@ -149,12 +158,20 @@ fn Motion.plan(self, request: Axes?, settings: Settings) -> (Axes, F64) {
   tilt = full_tilt * outlook.tilt_share(returning, full_tilt)
   creeping = @creeping_toward(tilt)
 
-  jolt = @washout.jolt(requested, @rig.pose, settings)
+  jolt = @washout.jolt(@jolting(requested, is_overdue), @rig.pose, settings)
   full_kick = sensation.acceleration_for(@rig.pose, jolt) * tick_seconds
   turn_share = lean.turn_share(settings.lean, @rig.pose - full_tilt, creeping, full_kick)
   kick = full_kick.with_turn_scaled(turn_share)
   share = outlook.jolt_share(creeping, tilt, kick)
   (creeping + kick * share, share)
+}
+
+// Returns what a jolt is worked out from. An overdue request counts only as the push that has
+// already lasted, so it gives none, and doesn't add to that push either.
+fn Motion.jolting(self, request: Axes, is_overdue: Bool) -> Axes {
+  claim if is_overdue { @has_no_jolt_for(result) } else { identical(result, request) }
+
+  if is_overdue { @washout.sustained } else { request }
 }
 
 fn Motion.creeping_toward(self, goal: Axes) -> Axes {

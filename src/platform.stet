@@ -2,6 +2,7 @@
 // or that the motion switch has turned off.
 import ./axes { Axes }
 import ./motion { Delivery, Motion, is_gentle }
+import ./pace { Pace }
 import ./rig { centered_legs, is_within_one_tick }
 import ./settings { Settings, Tuning }
 
@@ -22,6 +23,7 @@ pub type Platform {
   pub readonly motion: Motion = motion.at_rest,
   pub readonly delivery: Delivery = Delivery {},  // of the latest tick
   pub readonly settings: Settings = Settings {},
+  pace: Pace = Pace(),  // of the latest stream
 }
   // With the bridge attached, the deck is at center, and every leg is at its center length.
   claim if @state is :boarding | :parked { @motion.rig.pose == Axes {} }
@@ -88,6 +90,11 @@ pub fn Platform.obey(edit self, command: Command) -> Refusal? {
     :cue(request) => {
       if @state is :boarding { return :bridge_attached }
       if @settings.motion is :off { return :motion_off }
+      match @state {
+        :cueing(_, ticks_left) => @pace.record(cue_lifetime - ticks_left)
+        else => @pace = Pace()
+      }
+
       @state = :cueing(request, cue_lifetime)
     }
     :attach => {
@@ -129,8 +136,9 @@ pub fn Platform.tick(edit self) {
   claim if @state is :cueing(_, after) { old @state is :cueing(_, before) and after < before }
 
   // The deck takes one step, for its cue or for silence, and that step is the one that's reported.
-  claim if old @state is :cueing(request, _) and old @settings.motion is :on {
-    (next, delivery) = (old @motion).after_step(request, old @settings)
+  claim if old @state is :cueing(request, ticks_left) and old @settings.motion is :on {
+    is_overdue = (old @pace).is_overdue(cue_lifetime - ticks_left)
+    (next, delivery) = (old @motion).after_step(request, old @settings, is_overdue)
     identical(@motion, next)
       and identical(@delivery, delivery)
       and @state is :cueing(_, _) | :settling
@@ -157,7 +165,7 @@ pub fn Platform.tick(edit self) {
   match @state {
     :boarding | :parked => {}
     :cueing(request, ticks_left) => {
-      @delivery = @motion.step(request, @settings)
+      @delivery = @motion.step(request, @settings, @pace.is_overdue(cue_lifetime - ticks_left))
       @state = if ticks_left > 1 { :cueing(request, ticks_left - 1) } else { :settling }
     }
     :settling => {

@@ -39,6 +39,47 @@ test "a cue is held for a quarter of a second, and then the platform settles and
   expect platform == Platform { state: :parked }
 }
 
+test "a cue's jolt is given until 20 ms after the next was due, and goes on when that comes" {
+  // The deck is soon so fast that creeping brakes it at a steady 0.095 m/s².
+  (period, pull) = (each(1, 2, 10), Axes { heave: -1.0 })
+  var platform = detached()
+  for cue in [Axes {}, Axes {}, pull] {
+    platform.stream(cue, 1)
+    platform.wait(period - 1)
+  }
+
+  var prompt = copy platform
+  prompt.stream(pull, 2)
+  platform.wait(2)
+  expect platform.motion == prompt.motion
+
+  for _ in 0..10 {
+    platform.tick()
+    expect platform.state is :cueing(_, _) and platform.delivery.error().is_near(pull, 0.1)
+  }
+
+  prompt.stream(pull, 1)
+  platform.stream(pull, 1)
+  expect platform.delivery.felt.is_near(prompt.delivery.felt, 1e-9)
+}
+
+test "an overdue cue keeps its tilt" {
+  var platform = detached()
+  platform.stream(push, 1500)
+  platform.wait(23)
+  expect platform.delivery.error().surge.abs() < 0.01
+}
+
+test "a lone cue is given whole, even after a fast stream, or if it's sent twice in its tick" {
+  var platform = detached(), steady = detached()
+  platform.stream(Axes {}, each(0, 10))
+  platform.wait(25)
+  for _ in 0..each(1, 2) { expect platform.obey(:cue(push)) is none }
+  platform.wait(25)
+  steady.stream(push, 25)
+  expect platform.motion == steady.motion
+}
+
 test "the bridge can't attach until the platform is back at rest" {
   var platform = detached()
   _ = platform.obey(:cue(push))

@@ -9,7 +9,7 @@ import ./settings { Settings }
 // Remembers the part of the requests that has lasted. It keeps them as they were sent, with no
 // gain, or a change of gain would look like a change in what the aircraft is doing, and give a
 // jolt.
-pub type Washout { sustained: Axes = Axes {} }
+pub type Washout { pub readonly sustained: Axes = Axes {} }
 
 pub fn Washout.new() -> Washout { Washout {} }
 
