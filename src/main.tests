@@ -3,7 +3,7 @@ import math { pi }
 import random
 import tasks
 import server/scenarios { checkpoint, send_sigterm, udp_connect_to, wait, write_bytes }
-import ./axes { Axes }
+import ./axes { Axes, Axis }
 import ./instruments
 import ./motion
 import ./settings { Switch }
@@ -640,5 +640,39 @@ test "a lone cue and a slow stream are played" {
     expect last.tick() == Exchange { reply: first }.tick() + 200
     pose = axes_in(last.reply, "pose")
     expect pose.surge.is_near(0.37, 0.03) and pose.pitch.is_near(0.072, 0.005)
+  })
+}
+
+// The share of the buffet on one axis that the pilot felt, by the replies from `start` on.
+fn share_felt(replies: [Text], start: Int, axis: Axis, cue_at: fn(F64) -> Axes) -> F64 {
+  var asked = 0.0, felt = 0.0
+  for at in start..replies.size {
+    (cue, wave) = (cue_at(F64(at) / 100.0), buffet(F64(at) / 100.0))
+    asked += cue.along(axis) * wave
+    felt += (cue - axes_in(replies[at], "error")).along(axis) * wave
+  }
+
+  felt / asked
+}
+
+fn rough_takeoff(yaw: F64, seconds: F64) -> Axes {
+  Axes { surge: 3.0 } + Axes { pitch: 0.5, yaw } * buffet(seconds)
+}
+
+test "with lean set, a takeoff on a rough runway tilts unnoticed, and holds its heading" {
+  set_time_limit(120s)
+  (lean, yaw) = (each(1, 5), each(0.0, 1.0))
+  with_server(() => {
+    _ = send("sim", "detach 1")
+    tune("sim", 2, "lean={lean}")
+    replies = stream(1000, t => rough_takeoff(yaw, t))
+    pitches = replies.map(reply => axes_in(reply, "pose").pitch.to_degrees())
+    for at in 20..1000 { expect (pitches[at] - pitches[at - 20]).abs() <= 0.52 }
+    expect farthest(replies).yaw.to_degrees() < 1.0
+
+    if yaw == 0.0 {
+      expect pitches[699..].all(pitch => pitch >= 14.0)
+      expect share_felt(replies, 900, :pitch, t => rough_takeoff(yaw, t)) >= 0.9
+    }
   })
 }
