@@ -3,8 +3,10 @@
 import addr { Endpoint }
 import math { tau }
 import random
+import vectors { Vec3 }
 import ./axes { Axes }
 import ./platform { Command }
+import ./settings { Lean, Settings, Tuning }
 import ./station { Station }
 
 // README.md's strongest buffet, at 5 Hz or faster.
@@ -67,8 +69,8 @@ fn Flight.stream(edit self, ticks: Int, cue_at: fn(F64) -> Axes, period: Int = 1
   }
 }
 
-// README.md's bounds on where a buffet takes the deck. They're doubled if the stream starts or
-// stops twice within 2 s.
+// README.md's bounds on where a buffet takes the deck. They're doubled if it starts, stops or is
+// cut back twice within 2 s.
 fn expect_near_center(poses: [Axes], times: F64 = 1.0) {
   meters = poses.map(pose => pose.linear().max_abs_component()).max() else panic("no poses")
   radians = poses.map(pose => pose.angular().max_abs_component()).max() else panic("no poses")
@@ -101,4 +103,37 @@ test "a buffet doesn't carry the deck away, however its stream pauses or stutter
   flight.stream(1, t => buffet.at(t))
   flight.wait(300)
   expect_near_center(flight.poses, times: 2.0)
+}
+
+fn mean(poses: [Axes]) -> Axes {
+  Axes.from(axis => poses.sum(pose => pose.along(axis)) / F64(poses.size))
+}
+
+// In degrees a second, from one half second's mean pose to the next, which leaves the shaking out.
+fn fastest_tilt(poses: [Axes]) -> F64 {
+  means = List.filled_by(poses.size / 10 - 4, at => mean(poses[at * 10..at * 10 + 50]))
+  turns = List.filled_by(means.size - 5, at => (means[at + 5] - means[at]).angular().length())
+  (turns.max() else panic("no poses")).to_degrees() / 0.5
+}
+
+test "under any lean, a buffet neither hurries a tilt nor swings the heading" (seed: Int) {
+  set_time_limit(120s)
+  var flight = Flight(), rng = random.new(seed)
+  buffet = Buffet.random(edit rng)
+
+  // A push whose jolt is brief leaves the legs room for all of the buffet.
+  flight.send(:tune(Tuning { fade: Axes { ..Settings {}.fade, surge: 0.05, sway: 0.05 } }))
+  for _ in 0..3 {
+    lean: Lean = if rng.below(8) == 0 { :off } else { :within(15.0 * rng.float().powi(3)) }
+    flight.send(:tune(Tuning { lean }))
+    push = Axes { surge: draw(edit rng, -1.5, 1.5), sway: draw(edit rng, -1.5, 1.5) }
+    ticks = 200 + rng.below(600)
+    flight.stream(ticks, t => push + Axes.of(Vec3.zero(), buffet.at(t).angular()))
+
+    // README.md's limit. It leaves out the second after a change, as the deck may then be left with
+    // the buffet's own speed.
+    expect fastest_tilt(flight.poses.last_items(ticks - 100)) < 3.0
+  }
+
+  expect_near_center(flight.poses.map(pose => Axes { yaw: pose.yaw }), times: 2.0)
 }
