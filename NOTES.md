@@ -39,7 +39,7 @@ None.
 - A jolt fades by `fade` alone, even while a gain of 0 or `lean` keeps it from the pilot. Lifting those gives whatever is left of it.
 - `lean` holds for roll and for pitch separately. It's measured from the tilt that `gain`, `fade` and `tilt` call for, even if the legs have no room for all of that.
 - A deck that's already turning when `lean` or the tilt changes brakes gently, so it may swing farther off before it creeps back.
-- While the deck is farther off than `lean`, a turn toward the tilt is given. A turn away from it can only slow the creep back a little.
+- While the deck is farther off than `lean`, a turn toward the tilt is given. A turn away from it can only slow the creep back a little, or take back what an earlier turn added to it.
 - On a tilted deck, a yaw in the cabin's axes also changes the deck's roll or pitch. So `lean` fades it too, and `lean=0` gives a yaw only on a level deck.
 - If a `tune` has several mistakes, the advice is about the first setting at fault.
 - A cue that was accepted just before `motion=off`, in the same tick, still gets `ok`. It isn't played, and its error says so.

@@ -138,3 +138,14 @@ test "with no lean at all, a deck that has crept level still gives a yaw" {
   motion.fly(Axes {}, 12 * second, leaning(0.0))
   expect motion.step(Axes { yaw: 0.4 }, leaning(0.0)).error().is_near(Axes {}, 1e-3)
 }
+
+test "a turn that has hurried a tilt may be taken back, but not so far as to stall the tilt" {
+  push = Axes { surge: 3.0 }
+  var motion = at_rest
+  motion.fly(push, 2 * second, leaning(1.0))
+  motion.fly(Axes { ..push, pitch: 0.3 }, 10, leaning(1.0))
+  expect motion.velocity.pitch.to_degrees() > 3.5
+
+  motion.fly(Axes { ..push, pitch: -1.0 }, 5, leaning(1.0))
+  expect 2.3 < motion.velocity.pitch.to_degrees() < 2.5
+}

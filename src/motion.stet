@@ -1,7 +1,7 @@
 // Turns requested sensations into movement, one tick at a time.
 import ./axes { Axes }
 import ./creep
-import ./lean
+import ./lean { Share }
 import ./rig { Rig, is_within_one_tick, tick_seconds }
 import ./sensation
 import ./settings { Settings }
@@ -12,6 +12,7 @@ pub type Motion {
   pub readonly rig: Rig = rig.centered,
   pub readonly velocity: Axes = Axes {},  // over the latest tick
   washout: Washout = Washout(),
+  turn_share: Share = 1.0,  // what `lean` left of the latest tick's turn
 }
   // The velocity is always a number, so the deck can always creep home.
   claim @velocity.is_within(10.0, 10.0)
@@ -71,7 +72,7 @@ pub fn Motion.step(
 
   // The rig can weaken the plan further, but only as a whole, and `scale` counts both shares.
   claim {
-    (planned, softened) = (old self).plan(request, settings, is_overdue)
+    (planned, softened, _) = (old self).plan(request, settings, is_overdue)
     any kept: F64 {
       0.0 <= kept <= 1.0
         and identical(result.scale, softened * kept)
@@ -84,7 +85,8 @@ pub fn Motion.step(
   }
 
   (pose, before) = (@rig.pose, @velocity)
-  (velocity, softened) = @plan(request, settings, is_overdue)
+  (velocity, softened, turn_share) = @plan(request, settings, is_overdue)
+  @turn_share = turn_share
   prove if request is none { is_gentle(before, velocity) }
   @washout.record(@jolting(request else Axes {}, is_overdue), settings)
   prove if request is none { velocity.is_within(11.0, 11.0) }
@@ -126,8 +128,14 @@ pub fn Motion.after_step(
   (next, delivery)
 }
 
-// Returns the velocity for the next tick, and the share of the jolt that's in it.
-fn Motion.plan(self, request: Axes?, settings: Settings, is_overdue: Bool = false) -> (Axes, F64) {
+// Returns the velocity for the next tick, the share of the jolt that the legs have room for, and
+// the share of its turn that `lean` leaves.
+fn Motion.plan(
+  self,
+  request: Axes?,
+  settings: Settings,
+  is_overdue: Bool = false,
+) -> (Axes, F64, Share) {
   claim 0.0 <= result.1 <= 1.0
 
   // No setting has a say in how the deck settles.
@@ -149,7 +157,7 @@ fn Motion.plan(self, request: Axes?, settings: Settings, is_overdue: Bool = fals
   }
 
   returning = @creeping_toward(Axes {})
-  requested = request else return (returning, 1.0)
+  requested = request else return (returning, 1.0, 1.0)
 
   // The tilt's room is measured as if the deck were already braking. Otherwise a tilt and a jolt
   // could each claim what the other had booked, and push the deck out a little more at every tick.
@@ -160,10 +168,12 @@ fn Motion.plan(self, request: Axes?, settings: Settings, is_overdue: Bool = fals
 
   jolt = @washout.jolt(@jolting(requested, is_overdue), @rig.pose, settings)
   full_kick = sensation.acceleration_for(@rig.pose, jolt) * tick_seconds
-  turn_share = lean.turn_share(settings.lean, @rig.pose - full_tilt, creeping, full_kick)
+  offset = @rig.pose - full_tilt
+  most = lean.ceiling(@turn_share, @washout.is_turn_shaking())
+  turn_share = lean.turn_share(settings.lean, offset, creeping, full_kick, most)
   kick = full_kick.with_turn_scaled(turn_share)
   share = outlook.jolt_share(creeping, tilt, kick)
-  (creeping + kick * share, share)
+  (creeping + kick * share, share, turn_share)
 }
 
 // Returns what a jolt is worked out from. An overdue request counts only as the push that has

@@ -5,19 +5,28 @@ import ./axes { Axes, Axis }
 import ./rig { tick_seconds }
 import ./sensation { gravity }
 import ./settings { Settings }
+import ./shake { Shake }
 
 // Remembers the part of the requests that has lasted. It keeps them as they were sent, with no
 // gain, or a change of gain would look like a change in what the aircraft is doing, and give a
 // jolt.
-pub type Washout { pub readonly sustained: Axes = Axes {} }
+pub type Washout { pub readonly sustained: Axes = Axes {}, shakes: [Shake; 6] = [Shake(); 6] }
 
 pub fn Washout.new() -> Washout { Washout {} }
 
 // Call this once for each tick.
 pub fn Washout.record(edit self, request: Axes, settings: Settings) {
+  for axis in Axis.all {
+    @shakes[Int(axis)].record((request - @sustained).along(axis))
+  }
+
   @sustained += Axes.from(
     axis => (request - @sustained).along(axis) * tick_seconds / settings.fade.along(axis)
   )
+}
+
+pub fn Washout.is_turn_shaking(self) -> Bool {
+  [Axis.roll, :pitch, :yaw].any(axis => @shakes[Int(axis)].is_shaking())
 }
 
 // For a request that has gone on unrecorded, so that none of it is new.
