@@ -676,3 +676,31 @@ test "with lean set, a takeoff on a rough runway tilts unnoticed, and holds its 
     }
   })
 }
+
+// Sends each cue at its time, in seconds from now, without waiting for replies. Returns the
+// statuses that a console got meanwhile.
+fn stream_at(times: [F64], cue_at: fn(Int) -> Axes) -> List<Text> {
+  udp_connect_to("console", 8090)
+  (_, watched) = tasks.all(
+    () => tasks.map_index(times.size, at => {
+      _ = tasks.sleep(Duration.from_ms((times[at] * 1000.0).round().to_int_clamped(0, 60_000)))
+      send("sim", cue_request(at + 2, cue_at(at)))
+    }),
+    () => List.filled_by((times[times.size - 1] * 20.0).to_int_clamped(0, 1200), _ => {
+      wait(47ms)
+      send("console", "status")
+    }),
+  )
+  watched
+}
+
+test "at 60 or 120 cues a second, a rotor's vibration only makes the deck tremble" {
+  set_time_limit(120s)
+  (rate, start) = (each(60, 120), F64(each(0..10)) / 1000.0)
+  with_server(() => {
+    _ = send("sim", "detach 1")
+    times = List.filled_by(10 * rate, at => start + F64(at) / F64(rate))
+    watched = stream_at(times, at => Axes { roll: (2.0 * pi * 19.8 * (times[at] - start)).cos() })
+    expect 0.0 < farthest(watched).roll.to_degrees() < 1.0
+  })
+}
