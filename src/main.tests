@@ -704,3 +704,28 @@ test "at 60 or 120 cues a second, a rotor's vibration only makes the deck trembl
     expect 0.0 < farthest(watched).roll.to_degrees() < 1.0
   })
 }
+
+test "at any rate, a vibration only makes the deck tremble, even one that beats with the ticks" (
+  seed: Int,
+) {
+  set_time_limit(120s)
+  var rng = random.new(seed), rate = 0.0, hertz = 0.0
+
+  // Cues fall on the ticks in a pattern that repeats. The worst vibration is just off its rhythm.
+  while not (5.0 <= hertz <= 0.4 * rate) {
+    rate = 50.0 + 200.0 * rng.float().powi(2)
+    hertz = (rate * F64(1 + rng.below(2)) - 100.0 * F64(1 + rng.below(3))).abs()
+    hertz += 0.4 * (rng.float() - 0.5)
+  }
+
+  // Each cue is up to half a millisecond out, and as much again by the simulated clock's rounding.
+  (start, count) = (0.01 * rng.float(), (4.0 * rate).to_int_clamped(0, 1000))
+  times = List.filled_by(count, at => start + F64(at) / rate + 0.001 * rng.float())
+  peak = Axes { surge: 2.0, sway: 2.0, heave: 2.0, roll: 1.0, pitch: 1.0, yaw: 1.0 }
+  with_server(() => {
+    _ = send("sim", "detach 1")
+    moved = farthest(stream_at(times, at => peak * (2.0 * pi * hertz * F64(at) / rate).cos()))
+    expect 0.0 < moved.angular().max_abs_component().to_degrees() < 1.0
+    expect moved.linear().max_abs_component() < 0.05
+  })
+}
