@@ -27,6 +27,10 @@ def connect():
 
 def ask(link, request):
     link.send(request.encode())
+    return read_reply(link)
+
+
+def read_reply(link):
     verdict, _, *fields = link.recv(1024).decode().split()
     reply = dict(field.split("=") for field in fields) | {"verdict": verdict}
     for key in "pose", "legs", "error":
@@ -137,6 +141,19 @@ def ask_past_flood(request):
     raise AssertionError("the server stopped answering")
 
 
+def stall(link):
+    """A cue that comes during a stall is played after the missed ticks, and not in the past."""
+    while (before := ask(link, "status"))["state"] == "cueing":
+        time.sleep(TICK)
+    time.sleep(TICK / 2)  # The server is then most likely waiting for a packet.
+    server.send_signal(signal.SIGSTOP)
+    time.sleep(1)
+    link.send(f"cue {next(numbers)} 0 0 0 0 0 0".encode())
+    server.send_signal(signal.SIGCONT)
+    reply = read_reply(link)
+    assert reply["verdict"] == "ok" and int(reply["tick"]) >= int(before["tick"]) + 100, reply
+
+
 def check_replies():
     for reply in seen.values():
         assert all(2.2 <= leg <= 3.4 for leg in reply["legs"]), reply
@@ -177,9 +194,7 @@ try:
     flood(1, (f"cue {n} 10000 -10000 {n % 200 - 100} 0 0 0".encode() for n in itertools.count(1)))
     flood(0.5, itertools.cycle([b"\xff" * 1024, b"cue " * 16_000, b""]))
     ask_past_flood("status")
-    server.send_signal(signal.SIGSTOP)
-    time.sleep(1)
-    server.send_signal(signal.SIGCONT)
+    stall(link)
 
     while (last := ask(link, "status"))["state"] != "parked":
         assert int(last["tick"]) < 6000, "the platform didn't settle"
