@@ -24,6 +24,7 @@ SocketFailed is Shown {
 
 type Server {
   socket: net.Socket,
+  next_tick: MonotonicTime,
   station: Station = Station(),
   // An accepted cue is answered after the next tick, so that its reply can say what came of it.
   unanswered: List<(net.Peer, Sequence, Command)> = [],
@@ -31,15 +32,16 @@ type Server {
 
 // Runs until it's canceled. One task does everything, so a tick never sees half of a command.
 fn Server.run(edit self) {
-  var next_tick = Clock.monotonic() + tick_time
-  while not tasks.is_canceled() {
-    wait = next_tick - Clock.monotonic()
-    if wait > 0s {
-      @receive(wait)
-    } else {
-      @tick()
-      next_tick += tick_time  // Ticks that are overdue are made up, and never stretched.
-    }
+  while not tasks.is_canceled() { @receive(@catch_up()) }
+}
+
+// Runs the ticks that are due, and returns the time until the next.
+fn Server.catch_up(edit self) -> Duration {
+  loop {
+    wait = @next_tick - Clock.monotonic()
+    if wait > 0s { return wait }
+    @tick()
+    @next_tick += tick_time  // Ticks that are overdue are made up, and never stretched.
   }
 }
 
@@ -55,7 +57,10 @@ fn Server.tick(edit self) {
 fn Server.receive(edit self, wait: Duration) {
   var datagram = List<u8>()
   match tasks.limit_waits(wait, () => Udp.receive(@socket, edit datagram, max_datagram_size)) {
-    :ok(_, peer) => @handle(peer, datagram)
+    :ok(_, peer) => {
+      _ = @catch_up()  // The process may have stalled in that wait.
+      @handle(peer, datagram)
+    }
     :refused | :timed_out | :canceled => {}
     :closed | :malformed => fail SocketFailed {}
   }
@@ -88,6 +93,6 @@ fn main() {
   socket = net.listen_udp(address.host, address.port)
   port = LocalPort.of_socket(socket) else fail SocketFailed {}
   Console.line("listening on {address.line_with_port(port)}")
-  var server = Server { socket }
+  var server = Server { socket, next_tick: Clock.monotonic() + tick_time }
   tasks.cancel_when(() => server.run(), () => { _ = Signal.wait_for_term() })
 }
