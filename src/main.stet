@@ -3,9 +3,10 @@ import cli
 import net
 import serving
 import tasks
+import ./pace { Arrival }
 import ./platform { Command }
 import ./protocol
-import ./rig { tick_time }
+import ./rig { tick_seconds, tick_time }
 import ./senders { Sequence }
 import ./station { Station }
 
@@ -58,15 +59,15 @@ fn Server.receive(edit self, wait: Duration) {
   var datagram = List<u8>()
   match tasks.limit_waits(wait, () => Udp.receive(@socket, edit datagram, max_datagram_size)) {
     :ok(_, peer) => {
-      _ = @catch_up()  // The process may have stalled in that wait.
-      @handle(peer, datagram)
+      left = @catch_up()  // The process may have stalled in that wait.
+      @handle(peer, datagram, arrival: 1.0 - left.float_seconds() / tick_seconds)
     }
     :refused | :timed_out | :canceled => {}
     :closed | :malformed => fail SocketFailed {}
   }
 }
 
-fn Server.handle(edit self, peer: net.Peer, datagram: [u8]) {
+fn Server.handle(edit self, peer: net.Peer, datagram: [u8], arrival: Arrival) {
   sender = peer.endpoint() else panic("a UDP datagram has a sender")
   request = protocol.parse(datagram) catch mistake { return @send(peer, protocol.invalid(mistake)) }
   match request {
@@ -74,7 +75,9 @@ fn Server.handle(edit self, peer: net.Peer, datagram: [u8]) {
     some(:status) => @send(peer, protocol.status(@station.senders.last_sequence(sender), @station))
     some(:settings) =>
       @send(peer, protocol.current_settings(@station.senders.last_sequence(sender), @station))
-    some(:numbered(sequence, command)) => match @station.receive(sender, sequence, command) {
+    some(:numbered(sequence, command)) => match @station.receive(
+      sender, sequence, command, arrival,
+    ) {
       :accepted if command is :cue(_) => @unanswered.push((peer, sequence, command))
       :accepted => @send(peer, protocol.accepted(sequence, command, @station))
       :refused(refusal) => @send(peer, protocol.refused(sequence, command, refusal, @station))

@@ -2,6 +2,7 @@
 import ./axes { Axes }
 import ./creep
 import ./lean { Share }
+import ./pace { Timing }
 import ./rig { Rig, is_within_one_tick, tick_seconds }
 import ./sensation
 import ./settings { Settings }
@@ -52,14 +53,12 @@ pub spec fn is_gentle(before: Axes, after: Axes) -> Bool {
     and (after - before).linear().length_squared() < 0.0017 * 0.0017
 }
 
-// With no request, the deck only creeps toward center. If the next request is overdue, this one
-// keeps its tilt and gives no jolt, since it may be the peak of a buffet that has long since
-// passed.
+// With no request, the deck only creeps toward center.
 pub fn Motion.step(
   edit self,
   request: Axes?,
   settings: Settings = Settings {},
-  is_overdue: Bool = false,
+  timing: Timing = Timing {},
 ) -> Delivery {
   claim is_within_one_tick(old @rig.legs, @rig.legs)
 
@@ -72,7 +71,7 @@ pub fn Motion.step(
 
   // The rig can weaken the plan further, but only as a whole, and `scale` counts both shares.
   claim {
-    (planned, softened, _) = (old self).plan(request, settings, is_overdue)
+    (planned, softened, _) = (old self).plan(request, settings, timing)
     any kept: F64 {
       0.0 <= kept <= 1.0
         and identical(result.scale, softened * kept)
@@ -85,10 +84,10 @@ pub fn Motion.step(
   }
 
   (pose, before) = (@rig.pose, @velocity)
-  (velocity, softened, turn_share) = @plan(request, settings, is_overdue)
+  (velocity, softened, turn_share) = @plan(request, settings, timing)
   @turn_share = turn_share
   prove if request is none { is_gentle(before, velocity) }
-  @washout.record(@jolting(request else Axes {}, is_overdue), settings)
+  @washout.record(request else Axes {}, settings, timing)
   prove if request is none { velocity.is_within(11.0, 11.0) }
   prove if request is none { identical(velocity * 1.0, velocity) }
   kept = @rig.move(velocity)
@@ -121,10 +120,10 @@ pub fn Motion.after_step(
   self,
   request: Axes?,
   settings: Settings = Settings {},
-  is_overdue: Bool = false,
+  timing: Timing = Timing {},
 ) -> (Motion, Delivery) {
   var next = self
-  delivery = next.step(request, settings, is_overdue)
+  delivery = next.step(request, settings, timing)
   (next, delivery)
 }
 
@@ -134,7 +133,7 @@ fn Motion.plan(
   self,
   request: Axes?,
   settings: Settings,
-  is_overdue: Bool = false,
+  timing: Timing = Timing {},
 ) -> (Axes, F64, Share) {
   claim 0.0 <= result.1 <= 1.0
 
@@ -144,7 +143,7 @@ fn Motion.plan(
   // A cue's jolt is weakened by one share for all six axes, and its tilt by another. Before that,
   // `lean` takes one share of roll, pitch and yaw, and none of the other three.
   claim if request is some(requested) {
-    felt = @washout.jolt(@jolting(requested, is_overdue), @rig.pose, settings)
+    felt = @washout.jolt(requested, @rig.pose, settings, timing)
     jolt = sensation.acceleration_for(@rig.pose, felt)
     any tilt_share: F64, turn_share: F64 {
       creeping = @creeping_toward(@washout.tilt(requested, settings) * tilt_share)
@@ -166,7 +165,7 @@ fn Motion.plan(
   tilt = full_tilt * outlook.tilt_share(returning, full_tilt)
   creeping = @creeping_toward(tilt)
 
-  jolt = @washout.jolt(@jolting(requested, is_overdue), @rig.pose, settings)
+  jolt = @washout.jolt(requested, @rig.pose, settings, timing)
   full_kick = sensation.acceleration_for(@rig.pose, jolt) * tick_seconds
   offset = @rig.pose - full_tilt
   most = lean.ceiling(@turn_share, @washout.is_turn_shaking())
@@ -174,14 +173,6 @@ fn Motion.plan(
   kick = full_kick.with_turn_scaled(turn_share)
   share = outlook.jolt_share(creeping, tilt, kick)
   (creeping + kick * share, share, turn_share)
-}
-
-// Returns what a jolt is worked out from. An overdue request counts only as the push that has
-// already lasted, so it gives none, and doesn't add to that push either.
-fn Motion.jolting(self, request: Axes, is_overdue: Bool) -> Axes {
-  claim if is_overdue { @has_no_jolt_for(result) } else { identical(result, request) }
-
-  if is_overdue { @washout.sustained } else { request }
 }
 
 fn Motion.creeping_toward(self, goal: Axes) -> Axes {

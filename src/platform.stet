@@ -2,7 +2,7 @@
 // or that the motion switch has turned off.
 import ./axes { Axes }
 import ./motion { Delivery, Motion, is_gentle }
-import ./pace { Pace }
+import ./pace { Arrival, Pace }
 import ./rig { centered_legs, is_within_one_tick }
 import ./settings { Settings, Tuning }
 
@@ -41,7 +41,7 @@ pub type Platform {
 pub fn Platform.new() -> Platform { Platform {} }
 
 // Returns the reason if the command is refused.
-pub fn Platform.obey(edit self, command: Command) -> Refusal? {
+pub fn Platform.obey(edit self, command: Command, arrival: Arrival = 0.0) -> Refusal? {
   claim if result is not none { identical(self, old self) }
   claim @motion.rig.legs == old @motion.rig.legs
   claim if command is not :attach {
@@ -91,7 +91,8 @@ pub fn Platform.obey(edit self, command: Command) -> Refusal? {
       if @state is :boarding { return :bridge_attached }
       if @settings.motion is :off { return :motion_off }
       match @state {
-        :cueing(_, ticks_left) => @pace.record(cue_lifetime - ticks_left)
+        :cueing(earlier, ticks_left) =>
+          @pace.record(earlier, cue_lifetime - ticks_left, request, arrival)
         else => @pace = Pace()
       }
 
@@ -137,8 +138,8 @@ pub fn Platform.tick(edit self) {
 
   // The deck takes one step, for its cue or for silence, and that step is the one that's reported.
   claim if old @state is :cueing(request, ticks_left) and old @settings.motion is :on {
-    is_overdue = (old @pace).is_overdue(cue_lifetime - ticks_left)
-    (next, delivery) = (old @motion).after_step(request, old @settings, is_overdue)
+    timing = (old @pace).timing(cue_lifetime - ticks_left)
+    (next, delivery) = (old @motion).after_step(request, old @settings, timing)
     identical(@motion, next)
       and identical(@delivery, delivery)
       and @state is :cueing(_, _) | :settling
@@ -165,7 +166,8 @@ pub fn Platform.tick(edit self) {
   match @state {
     :boarding | :parked => {}
     :cueing(request, ticks_left) => {
-      @delivery = @motion.step(request, @settings, @pace.is_overdue(cue_lifetime - ticks_left))
+      @delivery = @motion.step(request, @settings, @pace.timing(cue_lifetime - ticks_left))
+      @pace.end_tick()
       @state = if ticks_left > 1 { :cueing(request, ticks_left - 1) } else { :settling }
     }
     :settling => {

@@ -63,6 +63,55 @@ test "a cue's jolt is given until 20 ms after the next was due, and goes on when
   expect platform.delivery.felt.is_near(prompt.delivery.felt, 1e-9)
 }
 
+fn Platform.send_heave(edit self, heave: F64, arrival: Arrival) {
+  expect @obey(:cue(Axes { heave }), arrival) is none
+}
+
+test "in a stream that's in step, a cue counts for its whole tick, however late in it" {
+  period = each(1, 2, 10)
+  var platform = detached()
+  for _ in 0..each(0, 1, 5) {
+    platform.send_heave(0.0, 0.3)
+    platform.wait(period)
+  }
+
+  platform.send_heave(-1.0, 0.9)
+  platform.tick()
+  expect platform.delivery.felt.is_near(Axes { heave: -1.0 }, 1e-9)
+}
+
+test "for a second after a stream was out of step, a cue counts from when it came" {
+  (ticks, felt) = each((98, -0.25), (99, -1.0))
+  var platform = detached()
+  platform.stream(Axes {}, 5)
+  platform.tick()
+  platform.stream(Axes {}, 2 + ticks)
+  platform.send_heave(-1.0, 0.75)
+  platform.tick()
+  expect platform.delivery.felt.is_near(Axes { heave: felt }, 1e-9)
+  expect platform.delivery.error().is_near(Axes { heave: -1.0 - felt }, 1e-9)
+}
+
+test "cues that share a tick each count for the time that they ran" {
+  var platform = detached()
+  platform.stream(Axes {}, 5)
+  platform.send_heave(-4.0, 0.25)
+  platform.send_heave(1.0, 0.5)
+  platform.tick()
+  expect platform.delivery.felt.is_near(Axes { heave: -0.5 }, 1e-9)
+  expect platform.delivery.error().is_near(Axes { heave: 1.5 }, 1e-9)
+}
+
+test "a bump that ends partway through a tick has no rebound" {
+  var platform = detached()
+  platform.stream(Axes {}, 5)
+  platform.tick()
+  platform.stream(Axes { heave: -5.0 }, 10)
+  platform.send_heave(0.0, F64(each(0..10)) / 10.0)
+  platform.tick()
+  expect platform.delivery.felt.heave < 0.17
+}
+
 test "an overdue cue keeps its tilt" {
   var platform = detached()
   platform.stream(push, 1500)

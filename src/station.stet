@@ -1,6 +1,7 @@
 // All of the server's state. It decides whose packets reach the platform.
 import addr { Endpoint }
 import ./axes { Axes }
+import ./pace { Arrival }
 import ./platform { Command, Platform, cue_lifetime }
 import ./rig { is_within_one_tick }
 import ./senders { Senders, Sequence }
@@ -25,6 +26,7 @@ pub fn Station.receive(
   sender: Endpoint,
   sequence: Sequence,
   command: Command,
+  arrival: Arrival = 0.0,
 ) -> Verdict {
   // A late or duplicate packet is ignored and changes nothing, and no other packet is ignored.
   claim (result is :ignored) == (sequence <= (old @senders).last_sequence(sender))
@@ -97,7 +99,7 @@ pub fn Station.receive(
   // Two streams at once would shake the cabin between them. With the motion off, neither plays.
   is_playing = @platform.state is :cueing(_, _) and @platform.settings.motion is :on
   if is_cue and is_playing and @streamer != sender { return :refused(:busy) }
-  if @platform.obey(command) is some(reason) { return :refused(:unsafe(reason)) }
+  if @platform.obey(command, arrival) is some(reason) { return :refused(:unsafe(reason)) }
   if is_cue { @streamer = sender }
   :accepted
 }

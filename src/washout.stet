@@ -2,6 +2,7 @@
 // which it gives by tilting.
 import vectors { vec2 }
 import ./axes { Axes, Axis }
+import ./pace { Timing }
 import ./rig { tick_seconds }
 import ./sensation { gravity }
 import ./settings { Settings }
@@ -10,19 +11,21 @@ import ./shake { Shake }
 // Remembers the part of the requests that has lasted. It keeps them as they were sent, with no
 // gain, or a change of gain would look like a change in what the aircraft is doing, and give a
 // jolt.
-pub type Washout { pub readonly sustained: Axes = Axes {}, shakes: [Shake; 6] = [Shake(); 6] }
+pub type Washout { sustained: Axes = Axes {}, shakes: [Shake; 6] = [Shake(); 6] }
 
 pub fn Washout.new() -> Washout { Washout {} }
 
 // Call this once for each tick.
-pub fn Washout.record(edit self, request: Axes, settings: Settings) {
-  for axis in Axis.all {
-    @shakes[Int(axis)].record((request - @sustained).along(axis))
-  }
+pub fn Washout.record(edit self, request: Axes, settings: Settings, timing: Timing = Timing {}) {
+  change = @change(request, timing)
+  for axis in Axis.all { @shakes[Int(axis)].record(change.along(axis)) }
+  @sustained += Axes.from(axis => change.along(axis) * tick_seconds / settings.fade.along(axis))
+}
 
-  @sustained += Axes.from(
-    axis => (request - @sustained).along(axis) * tick_seconds / settings.fade.along(axis)
-  )
+// Returns the part of the tick's requests that's new. Once the next is overdue there's none, since
+// this one may be the peak of a buffet that has long since passed.
+fn Washout.change(self, request: Axes, timing: Timing) -> Axes {
+  if timing.is_overdue { Axes {} } else { request + timing.replaced - @sustained }
 }
 
 pub fn Washout.is_turn_shaking(self) -> Bool {
@@ -46,25 +49,37 @@ pub spec fn Washout.has_no_jolt_for(self, request: Axes) -> Bool {
 // Returns the part of the request that's new, with its gain. It's only larger than what's aimed for
 // where that cancels a leftover tilt. Otherwise every bump would be followed by one the other way,
 // which the aircraft never had.
-pub fn Washout.jolt(self, request: Axes, pose: Axes, settings: Settings) -> Axes {
+pub fn Washout.jolt(
+  self,
+  request: Axes,
+  pose: Axes,
+  settings: Settings,
+  timing: Timing = Timing {},
+) -> Axes {
   // Under any settings, a jolt goes the way that the aircraft's own cue has changed, or is nothing.
   // So there's none on an axis whose cue has all lasted.
   claim every axis: Axis {
-    (given, new) = (result.along(axis), (request - @sustained).along(axis))
+    (given, new) = (result.along(axis), (request + timing.replaced - @sustained).along(axis))
     (if given > 0.0 { new > 0.0 }) and (if given < 0.0 { new < 0.0 })
   }
 
   // And it's no larger than that change, times the gain.
   claim every axis: Axis {
-    new = (request - @sustained).along(axis)
+    new = (request + timing.replaced - @sustained).along(axis)
     not (result.along(axis).abs() > (new * settings.gain.along(axis)).abs())
   }
 
-  aim = settings.with_gain(request)
-  (change, missing) = (settings.with_gain(request - @sustained), aim - sensation.at_rest(pose))
+  // There's none while the next cue is overdue.
+  claim if timing.is_overdue {
+    every axis: Axis { not (result.along(axis).abs() > 0.0) }
+  }
+
+  (aim, mean) = (settings.with_gain(request), settings.with_gain(request + timing.replaced))
+  (change, missing) = (settings.with_gain(@change(request, timing)), aim - sensation.at_rest(pose))
   Axes.from(axis => {
-    (size, gap) = (aim.along(axis).abs(), missing.along(axis))
-    change.along(axis).clamp(min(-size, gap), max(size, gap))
+    // A bump that ends within the tick is given up to there, but only in its own direction.
+    (size, gap, asked) = (aim.along(axis).abs(), missing.along(axis), mean.along(axis))
+    change.along(axis).clamp(min(min(-size, gap), asked), max(max(size, gap), asked))
   })
 }
 
