@@ -729,3 +729,42 @@ test "at any rate, a vibration only makes the deck tremble, even one that beats 
     expect moved.linear().max_abs_component() < 0.05
   })
 }
+
+// Sends a cue at every tick, with a console's tune just before some of them. A refusal comes at
+// once, so it's followed by a wait for the tick.
+fn stream_with_tunes(ticks: Int, tunes: [(Int, Str)], cue_at: fn(F64) -> Axes) -> List<Text> {
+  udp_connect_to("console", 8090)
+  List.filled_by(ticks, at => {
+    for (before, settings) in tunes {
+      if before == at { tune("console", at + 1, settings) }
+    }
+
+    reply = send("sim", cue_request(at + 2, cue_at(F64(at) / 100.0)))
+    if reply.starts_with("refused ") { wait(7ms) }
+    reply
+  })
+}
+
+test "motion=on takes up a buffet where it is" {
+  set_time_limit(120s)
+  (peak, on) = (each(Axes { roll: 0.5 }, Axes { heave: 2.0 }), each(500..510))
+  with_server(() => {
+    _ = send("sim", "detach 1")
+    tunes = [(300, "motion=off"), (on, "motion=on")]
+    replies = stream_with_tunes(on + 700, tunes, t => peak * buffet(t))
+    expect verdicts(replies) == ["ok", "motion_off", "ok"]
+    expect farthest(replies).roll.to_degrees() < 1.0 and farthest(replies).heave < 0.1
+
+    axis: Axis = if peak.roll > 0.0 { :roll } else { :heave }
+    expect share_felt(replies, on + 100, axis, t => peak * buffet(t)) > 0.9
+  })
+}
+
+test "a new fade takes up a buffet where it is" {
+  with_server(() => {
+    _ = send("sim", "detach 1")
+    tunes = [(0, "fade=0.25,0.25,0.25,0.1,1,1"), (505, "fade=0.25,0.25,0.25,1,1,1")]
+    replies = stream_with_tunes(1105, tunes, t => Axes { roll: 0.5 * (4.0 * pi * t).cos() })
+    expect farthest(replies).roll.to_degrees() < 1.0
+  })
+}
