@@ -137,3 +137,30 @@ test "under any lean, a buffet neither hurries a tilt nor swings the heading" (s
 
   expect_near_center(flight.poses.map(pose => Axes { yaw: pose.yaw }), times: 2.0)
 }
+
+fn random_tuning(edit rng: random.Rng) -> Tuning {
+  match rng.below(5) {
+    0 => Tuning { gain: Axes.from(_ => draw(edit rng, 0.0, 1.0)) }
+    1 => Tuning { tilt: draw(edit rng, 0.0, 15.0) }
+    2 => Tuning { lean: if rng.below(2) == 0 { :off } else { :within(draw(edit rng, 0.0, 15.0)) } }
+    else => Tuning { fade: Axes.from(_ => draw(edit rng, 0.05, 5.0)) }
+  }
+}
+
+test "a buffet doesn't carry the deck away across any change of settings" (seed: Int) {
+  set_time_limit(120s)
+  var flight = Flight(), rng = random.new(seed)
+  (buffet, period) = (Buffet.random(edit rng), 1 + rng.below(2))
+  for _ in 0..6 {
+    flight.send(:tune(random_tuning(edit rng)))
+    if rng.below(3) == 0 {
+      flight.send(:tune(Tuning { motion: :off }))
+      flight.stream([0, 2, 20, 200][rng.below(4)], t => buffet.at(t), period)
+      flight.send(:tune(Tuning { motion: :on }))
+    }
+
+    flight.stream(2 * (100 + rng.below(100)), t => buffet.at(t), period)
+  }
+
+  expect_near_center(flight.poses, times: 2.0)
+}
