@@ -45,4 +45,5 @@ None.
 - A cue that was accepted just before `motion=off`, in the same tick, still gets `ok`. It isn't played, and its error says so.
 - If the motion is off and on again within one tick, the running cue isn't dropped.
 - Turning the motion off ends the streamer's turn. Once it's on again, the first to send a cue is the streamer.
-- A stream has run through the switch if a cue, from anyone, was running or was refused while the motion was off, in the 250 ms before the first cue that's played. All of that first cue counts as having lasted, even if it's the peak of a bump. A refused cue's numbers are never used.
+- A stream has run through the switch if a cue, from anyone, was running or was refused while the motion was off, in the 250 ms before the first cue that's played. A refused cue's numbers are never used.
+- `detach` isn't a setting, so with the motion on, a steady push begins with a jolt when the bridge goes.

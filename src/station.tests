@@ -134,15 +134,19 @@ test "a stream that ran through the switch gets its tilt back, and its next chan
   expect station.platform.delivery.felt.sway.is_near(1.0, 1e-3)
 }
 
-test "a stream's changes are jolts from its second cue after the switch" {
+test "a stream's changes are jolts again over the second after the switch" {
+  (ticks, jolt) = each((1, -0.02), (50, -1.0), (100, -2.0))
   var station = detached()
   station.switch(:off)
   station.stream(Axes { heave: -1.0 }, 100)
   station.switch(:on)
-  station.stream(Axes { heave: -1.0 }, 1)
-  expect station.platform.delivery.felt == Axes {}
+  for _ in 0..ticks {
+    station.stream(Axes { heave: -1.0 }, 1)
+    expect station.platform.delivery.felt == Axes {}
+  }
+
   station.stream(Axes { heave: -3.0 }, 1)
-  expect station.platform.delivery.felt.is_near(Axes { heave: -2.0 }, 1e-9)
+  expect station.platform.delivery.felt.is_near(Axes { heave: jolt }, 1e-9)
 }
 
 test "a stream that begins after the motion is back on begins with its jolt" {

@@ -8,18 +8,56 @@ import ./sensation { gravity }
 import ./settings { Settings }
 import ./shake { Shake }
 
+// One instant of a cue doesn't show how much of it is a buffet. So when an axis's lasting push is
+// in doubt, it's learned again as the mean of a second's requests, and meanwhile its jolts fade in.
+const learning_ticks = 100
+
+type Learned = Int where 0 <= it <= learning_ticks
+
 // Remembers the part of the requests that has lasted. It keeps them as they were sent, with no
 // gain, or a change of gain would look like a change in what the aircraft is doing, and give a
 // jolt.
-pub type Washout { sustained: Axes = Axes {}, shakes: [Shake; 6] = [Shake(); 6] }
+pub type Washout {
+  sustained: Axes = Axes {},
+  shakes: [Shake; 6] = [Shake(); 6],
+  fade: Axes = Settings {}.fade,  // as of the latest tick
+  learned: [Learned; 6] = [learning_ticks; 6],
+}
 
 pub fn Washout.new() -> Washout { Washout {} }
 
 // Call this once for each tick.
 pub fn Washout.record(edit self, request: Axes, settings: Settings, timing: Timing = Timing {}) {
   change = @change(request, timing)
-  for axis in Axis.all { @shakes[Int(axis)].record(change.along(axis)) }
-  @sustained += Axes.from(axis => change.along(axis) * tick_seconds / settings.fade.along(axis))
+  for at, axis in Axis.all {
+    @shakes[at].record(change.along(axis))
+
+    // The lasting push has some of a buffet in it, which only the old fade would take out again.
+    is_retuned = settings.fade.along(axis) != @fade.along(axis)
+    if is_retuned and @shakes[at].is_shaking() { @learned[at] = 0 }
+  }
+
+  @fade = settings.fade
+  @sustained += Axes.from(axis => change.along(axis) * tick_seconds / @memory(axis))
+  for edit ticks in @learned { ticks = min(ticks + 1, learning_ticks) }
+}
+
+// The seconds over which the lasting push is averaged in this tick. While it's being learned, the
+// nth request has a weight of n * (101 - n), so that a part of a swing at either end counts for
+// little. A long fade would otherwise play what that left over for seconds.
+fn Washout.memory(self, axis: Axis) -> F64 {
+  (n, fade) = (@learned[Int(axis)] + 1, @fade.along(axis))
+  if n > learning_ticks { return fade }
+  weight = n * (learning_ticks + 1 - n)
+  weight_so_far = n * (n + 1) * (3 * learning_ticks + 2 - 2 * n) / 6
+  min(F64(weight_so_far) / F64(weight) * tick_seconds, fade)
+}
+
+// The share of a jolt that's given, for how well the lasting push is known.
+fn Washout.confidence(self, axis: Axis) -> F64 {
+  claim 0.0 <= result <= 1.0
+
+  F64(@learned[Int(axis)]) / F64(learning_ticks)
 }
 
 // Returns the part of the tick's requests that's new. Once the next is overdue there's none, since
@@ -37,6 +75,7 @@ pub fn Washout.take_as_lasting(edit self, request: Axes) {
   claim @has_no_jolt_for(request)
 
   @sustained = request
+  @learned = [0; 6]
 }
 
 // Whether this request would give no jolt on any axis, at any pose and under any settings.
@@ -80,6 +119,7 @@ pub fn Washout.jolt(
     // A bump that ends within the tick is given up to there, but only in its own direction.
     (size, gap, asked) = (aim.along(axis).abs(), missing.along(axis), mean.along(axis))
     change.along(axis).clamp(min(min(-size, gap), asked), max(max(size, gap), asked))
+      * @confidence(axis)
   })
 }
 

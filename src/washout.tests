@@ -1,3 +1,4 @@
+import math { tau }
 import ./axes { Axis }
 
 fn Washout.hold(edit self, request: Axes, seconds: F64, settings: Settings = Settings {}) {
@@ -38,6 +39,36 @@ test "a jolt that's still fading goes on from where it was, under the new settin
   expect washout.jolt(request, Axes {}, tuned).heave.is_near(-2.0 * F64(-1).exp(), 0.02)
   washout.hold(request, 5.0, tuned)
   expect washout.jolt(request, Axes {}, tuned).heave.is_near(-2.0 * F64(-2).exp(), 0.01)
+}
+
+test "a new fade takes jolts away for a second, but only on an axis that it changes as it shakes" {
+  var washout = Washout()
+  for tick in 0..100 {
+    washout.record(Axes { heave: 1.0, roll: 1.0 } * F64(tick).cos(), Settings {})
+  }
+
+  tuned = Settings { fade: Axes { ..Settings {}.fade, roll: 2.0, yaw: 2.0 } }
+  request = Axes { heave: 9.0, roll: 9.0, yaw: 9.0 }
+  washout.record(Axes {}, tuned)
+  early = washout.jolt(request, Axes {}, tuned)
+  expect early.heave > 8.5 and early.roll < 0.1 and early.yaw == 9.0
+
+  washout.hold(Axes {}, 0.99, tuned)
+  expect washout.jolt(request, Axes {}, tuned).roll.is_near(9.0, 1e-9)
+}
+
+test "a second's learning finds the push under a buffet, and leaves little for a long fade" {
+  (hertz, phase) = (each(2.0, 2.5, 3.5, 5.0, 19.8), F64(each(0..6)))
+  settings = Settings { fade: Axes.from(_ => 5.0) }
+  cues =
+    List.filled_by(100, at => Axes { heave: (tau * hertz * F64(at) / 100.0 + phase).cos() - 3.0 })
+  var washout = Washout()
+  washout.take_as_lasting(cues[0])
+  for cue in cues { washout.record(cue, settings) }
+
+  // A plain mean would leave up to 0.32 / hertz. The last few cues count as they do under `fade`.
+  left = washout.jolt(Axes { heave: -3.0 }, Axes {}, settings).heave
+  expect left.abs() < 0.35 / (hertz * hertz) + 0.002
 }
 
 test "a tilt is called for over its axis's fade, with its gain" {
