@@ -768,3 +768,28 @@ test "a new fade takes up a buffet where it is" {
     expect farthest(replies).roll.to_degrees() < 1.0
   })
 }
+
+fn rough_pull(pull: F64, size: F64, seconds: F64) -> Axes {
+  Axes { heave: pull + size * buffet(seconds) }
+}
+
+test "a buffet in a gentle pull is given from near center" {
+  set_time_limit(120s)
+  (pull, size) = each((-1.0, 1.0), (-1.0, 2.0), (-0.5, 1.0))
+  with_server(() => {
+    _ = send("sim", "detach 1")
+    replies = stream(1500, t => rough_pull(pull, size, t))
+    expect farthest(replies[1000..]).heave < 0.1
+    expect share_felt(replies, 1000, :heave, t => rough_pull(pull, size, t)) >= 0.8
+  })
+}
+
+test "a single bump has no rebound" {
+  with_server(() => {
+    _ = send("sim", "detach 1")
+    _ = hold(Axes {}, 10)
+    bump = stream(10, _ => Axes { heave: -5.0 })
+    expect axes_in(bump[0], "error").heave.abs() <= 0.2
+    expect stream(200, _ => Axes {}).all(reply => -axes_in(reply, "error").heave <= 0.17)
+  })
+}
