@@ -164,3 +164,20 @@ test "a buffet doesn't carry the deck away across any change of settings" (seed:
 
   expect_near_center(flight.poses, times: 2.0)
 }
+
+test "on top of any steady push, a buffet shakes the deck where that push alone leaves it" (
+  seed: Int,
+) {
+  set_time_limit(120s)
+  var calm = Flight(), rng = random.new(seed)
+  (buffet, period) = (Buffet.random(edit rng), 1 + rng.below(2))
+  push = Axes.from(axis => {
+    if rng.below(2) == 0 { 0.0 } else { strongest.along(axis) * (2.0 * rng.float() - 1.0) }
+  })
+
+  calm.send(:tune(Tuning { tilt: draw(edit rng, 0.0, 8.0) }))
+  var rough = copy calm
+  calm.stream(2500, _ => push, period)
+  rough.stream(2500, t => push + buffet.at(t), period)
+  expect_near_center(rough.poses[2000..].map(pose => pose - calm.poses[2499]))
+}
