@@ -26,6 +26,7 @@ None.
 - One sender streams at a time. Another may take over once that one's last cue has run out, even while the platform is settling.
 - If several cues arrive within one tick, all get that tick's report, but each with its own error. Until a stream has two ticks with a cue, only a tick's last cue is played.
 - A jolt doesn't fade while its cue is overdue. The rest of it is given if the next cue comes in time.
+- A push that has ended or eased calls for less tilt at once, unless its cue has just made two brief swings. It then keeps the lasting push's tilt.
 - A refused packet uses up its number, except for `too_many_senders`. An invalid one doesn't.
 - `attach` doesn't bring the platform home. Turn the motion off, stop the stream or send exact zeros, and wait, which can take about 20 s.
 - The deck parks once it's within about a micrometer of center, and takes up the rest in that tick. That feels like under 0.02 m/s², and isn't in `error`.

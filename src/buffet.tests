@@ -151,8 +151,13 @@ test "a buffet doesn't carry the deck away across any change of settings" (seed:
   set_time_limit(120s)
   var flight = Flight(), rng = random.new(seed)
   (buffet, period) = (Buffet.random(edit rng), 1 + rng.below(2))
+  var times = 2.0
   for _ in 0..6 {
-    flight.send(:tune(random_tuning(edit rng)))
+    tuning = random_tuning(edit rng)
+    flight.send(:tune(tuning))
+
+    // So short a fade lets the buffet into the tilt, as README.md says.
+    if tuning.fade is some(fade) and min(fade.surge, fade.sway) < 0.25 { times = 3.0 }
     if rng.below(3) == 0 {
       flight.send(:tune(Tuning { motion: :off }))
       flight.stream([0, 2, 20, 200][rng.below(4)], t => buffet.at(t), period)
@@ -162,7 +167,7 @@ test "a buffet doesn't carry the deck away across any change of settings" (seed:
     flight.stream(2 * (100 + rng.below(100)), t => buffet.at(t), period)
   }
 
-  expect_near_center(flight.poses, times: 2.0)
+  expect_near_center(flight.poses, times)
 }
 
 test "on top of any steady push, a buffet shakes the deck where that push alone leaves it" (

@@ -190,6 +190,50 @@ test "a bump isn't followed by one the other way" {
   expect motion.rig.legs == rig.centered_legs
 }
 
+// Whether the pilot feels no more than creeping, through two seconds of zeros.
+fn Motion.has_no_rebound(self) -> Bool {
+  var motion = self
+  List.filled_by(2 * second, _ => motion.step(Axes {}).felt.heave).all(felt => felt.abs() < 0.17)
+}
+
+test "a bump has no rebound if it goes up and down, or follows another after half a second" {
+  bump = Axes { heave: each(-3.0, 0.5) }
+  var motion = at_rest
+  _ = motion.hold(bump, 10)
+  if each(true, false) {
+    _ = motion.hold(-bump, 10)
+  } else {
+    _ = motion.hold(Axes {}, each(51, 200))
+    _ = motion.hold(bump, 10)
+  }
+
+  expect motion.has_no_rebound()
+}
+
+test "a bump has no rebound after a faint shake, or well after a buffet in a pull" {
+  (pull, size, calm_ticks) = each((0.0, 0.02, 0), (-1.0, 1.0, 60))
+  var motion = at_rest
+  for tick in 0..10 * second {
+    _ = motion.step(Axes { heave: pull + size * F64(tick).cos() })
+  }
+
+  for _ in 0..calm_ticks { _ = motion.step(Axes {}) }
+  _ = motion.hold(Axes { heave: -3.0 }, 10)
+  expect motion.has_no_rebound()
+}
+
+test "a buffet in a pull that ends in zeros has only a last swing, and not the pull's rebound" {
+  var motion = at_rest
+  for tick in 0..15 * second + each(0..20) {
+    _ = motion.step(Axes { heave: -1.0 + (F64(tick) * 0.314_159).cos() })
+  }
+
+  for _ in 0..3 * second {
+    _ = motion.step(Axes {})
+    expect motion.rig.pose.heave.abs() < 0.16
+  }
+}
+
 test "the end of a push is a jolt, unless the requests just stop" {
   var motion = at_rest
   _ = motion.hold(Axes { surge: 1.0 }, 20 * second)

@@ -1,5 +1,5 @@
 fn Shake.hold(edit self, change: F64, ticks: Int) {
-  for _ in 0..ticks { @record(change) }
+  for _ in 0..ticks { @record(change, change) }
 }
 
 test "a cue is shaking for half a second after a swing of up to half a second" {
@@ -10,10 +10,10 @@ test "a cue is shaking for half a second after a swing of up to half a second" {
   expect not shake.is_shaking()
 
   for _ in 0..50 {
-    shake.record(-way)
+    shake.hold(-way, 1)
     expect shake.is_shaking() == (ticks <= 50)
   }
 
-  shake.record(each(-way, 0.0))
+  shake.hold(each(-way, 0.0), 1)
   expect not shake.is_shaking()
 }

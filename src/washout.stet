@@ -30,7 +30,7 @@ pub fn Washout.new() -> Washout { Washout {} }
 pub fn Washout.record(edit self, request: Axes, settings: Settings, timing: Timing = Timing {}) {
   change = @change(request, timing)
   for at, axis in Axis.all {
-    @shakes[at].record(change.along(axis))
+    @shakes[at].record(request.along(axis), change.along(axis))
 
     // The lasting push has some of a buffet in it, which only the old fade would take out again.
     is_retuned = settings.fade.along(axis) != @fade.along(axis)
@@ -86,8 +86,8 @@ pub spec fn Washout.has_no_jolt_for(self, request: Axes) -> Bool {
 }
 
 // Returns the part of the request that's new, with its gain. It's only larger than what's aimed for
-// where that cancels a leftover tilt. Otherwise every bump would be followed by one the other way,
-// which the aircraft never had.
+// where that cancels a leftover tilt, or is part of a shake. Otherwise every bump would be followed
+// by one the other way, which the aircraft never had.
 pub fn Washout.jolt(
   self,
   request: Axes,
@@ -114,19 +114,21 @@ pub fn Washout.jolt(
   }
 
   (aim, mean) = (settings.with_gain(request), settings.with_gain(request + timing.replaced))
-  (change, missing) = (settings.with_gain(@change(request, timing)), aim - sensation.at_rest(pose))
+  (change, missing) = (@change(request, timing), aim - sensation.at_rest(pose))
   Axes.from(axis => {
+    (new, gain) = (change.along(axis), settings.gain.along(axis))
+    size = aim.along(axis).abs() + @shakes[Int(axis)].rebound_allowed(new) * gain
+
     // A bump that ends within the tick is given up to there, but only in its own direction.
-    (size, gap, asked) = (aim.along(axis).abs(), missing.along(axis), mean.along(axis))
-    change.along(axis).clamp(min(min(-size, gap), asked), max(max(size, gap), asked))
-      * @confidence(axis)
+    (gap, asked) = (missing.along(axis), mean.along(axis))
+    (new * gain).clamp(min(min(-size, gap), asked), max(max(size, gap), asked)) * @confidence(axis)
   })
 }
 
 // Returns the pose at which gravity feels like the sustained push, or like as much of it as the
 // steepest tilt can give in the same direction. A push that has ended asks for no tilt.
 pub fn Washout.tilt(self, request: Axes, settings: Settings) -> Axes {
-  push = settings.with_gain(no_larger_than(@sustained, request))
+  push = settings.with_gain(Axes.from(axis => @push_left(axis, request)))
   wanted = vec2(push.surge, push.sway) / gravity
   steepest = settings.tilt.to_radians().sin()
   slope = if wanted.length() > steepest { wanted * (steepest / wanted.length()) } else { wanted }
@@ -134,6 +136,9 @@ pub fn Washout.tilt(self, request: Axes, settings: Settings) -> Axes {
   Axes { pitch, roll: (-slope.y / pitch.cos()).asin() }
 }
 
-fn no_larger_than(values: Axes, bounds: Axes) -> Axes {
-  Axes.from(axis => values.along(axis).clamp(-bounds.along(axis).abs(), bounds.along(axis).abs()))
+// Returns the sustained push on one axis, or the request's size if that's smaller. A cue that's
+// shaking only dips, and hasn't ended.
+fn Washout.push_left(self, axis: Axis, request: Axes) -> F64 {
+  (push, size) = (@sustained.along(axis), request.along(axis).abs())
+  if @shakes[Int(axis)].is_surely_shaking() { push } else { push.clamp(-size, size) }
 }
