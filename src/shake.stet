@@ -12,7 +12,7 @@ const kept_per_tick = 0.99
 pub type Shake {
   way: F64 = 0.0,          // the side that the cue is on, or 0 if it has never left the push
   ticks: Size = 0,         // how long it has been there
-  brief_swings: Size = 0,  // how many came just before this one
+  brief_swings: Size = 0,  // how many came just before this one, up to two
   rebound: F64 = 0.0,      // summed over this swing's ticks, whether or not it was given
   // The largest rebounds of the recent swings.
   this_way: F64 = 0.0,
@@ -28,6 +28,8 @@ pub fn Shake.is_surely_shaking(self) -> Bool { @brief_swings >= 2 and @is_shakin
 
 // Returns how far beyond the cue's own size a jolt for this change may go.
 pub fn Shake.rebound_allowed(self, change: F64) -> F64 {
+  claim result >= 0.0
+
   swing = @swing_with(change)
   allowed = growth * swing.this_way - swing.rebound
   if allowed > 0.0 { allowed } else { 0.0 }
@@ -49,7 +51,7 @@ fn Shake.swing_with(self, change: F64) -> Shake {
   if @way == 0.0 or @ticks > longest_swing { return Shake { way } }
   Shake {
     way,
-    brief_swings: @brief_swings + 1,
+    brief_swings: if @brief_swings == 0 { 1 } else { 2 },
     this_way: @other_way,
     other_way: max(@this_way, @rebound),
   }

@@ -63,7 +63,7 @@ fn Washout.confidence(self, axis: Axis) -> F64 {
 // Returns the part of the tick's requests that's new. Once the next is overdue there's none, since
 // this one may be the peak of a buffet that has long since passed.
 fn Washout.change(self, request: Axes, timing: Timing) -> Axes {
-  if timing.is_overdue { Axes {} } else { request + timing.replaced - @sustained }
+  if timing.is_overdue { Axes {} } else { request - @sustained + timing.replaced }
 }
 
 pub fn Washout.is_turn_shaking(self) -> Bool {
@@ -76,6 +76,10 @@ pub fn Washout.take_as_lasting(edit self, request: Axes) {
 
   @sustained = request
   @learned = [0; 6]
+  prove every axis: Axis {
+    new = (request - @sustained + Axes {}).along(axis)
+    not (new > 0.0) and not (new < 0.0)
+  }
 }
 
 // Whether this request would give no jolt on any axis, at any pose and under any settings.
@@ -98,13 +102,13 @@ pub fn Washout.jolt(
   // Under any settings, a jolt goes the way that the aircraft's own cue has changed, or is nothing.
   // So there's none on an axis whose cue has all lasted.
   claim every axis: Axis {
-    (given, new) = (result.along(axis), (request + timing.replaced - @sustained).along(axis))
+    (given, new) = (result.along(axis), (request - @sustained + timing.replaced).along(axis))
     (if given > 0.0 { new > 0.0 }) and (if given < 0.0 { new < 0.0 })
   }
 
   // And it's no larger than that change, times the gain.
   claim every axis: Axis {
-    new = (request + timing.replaced - @sustained).along(axis)
+    new = (request - @sustained + timing.replaced).along(axis)
     not (result.along(axis).abs() > (new * settings.gain.along(axis)).abs())
   }
 
@@ -117,12 +121,23 @@ pub fn Washout.jolt(
   (change, missing) = (@change(request, timing), aim - sensation.at_rest(pose))
   Axes.from(axis => {
     (new, gain) = (change.along(axis), settings.gain.along(axis))
-    size = aim.along(axis).abs() + @shakes[Int(axis)].rebound_allowed(new) * gain
-
-    // A bump that ends within the tick is given up to there, but only in its own direction.
-    (gap, asked) = (missing.along(axis), mean.along(axis))
-    (new * gain).clamp(min(min(-size, gap), asked), max(max(size, gap), asked)) * @confidence(axis)
+    @jolt_on(axis, new, gain, aim.along(axis), missing.along(axis), mean.along(axis))
   })
+}
+
+// `gap` is what the deck's tilt leaves of `aim`, and `mean` is the aim over the whole tick. So a
+// bump that ends within the tick is given up to there, but only in its own direction.
+fn Washout.jolt_on(self, axis: Axis, new: F64, gain: F64, aim: F64, gap: F64, mean: F64) -> F64 {
+  require 0.0 <= gain <= 2.0
+  claim (if result > 0.0 { new > 0.0 }) and (if result < 0.0 { new < 0.0 })
+  claim not (result.abs() > (new * gain).abs())
+
+  size = aim.abs() + @shakes[Int(axis)].rebound_allowed(new) * gain
+  prove not (size < 0.0)
+  limited = (new * gain).clamp(min(min(-size, gap), mean), max(max(size, gap), mean))
+  prove (if limited > 0.0 { new > 0.0 }) and (if limited < 0.0 { new < 0.0 })
+  prove not (limited.abs() > (new * gain).abs())
+  limited * @confidence(axis)
 }
 
 // Returns the pose at which gravity feels like the sustained push, or like as much of it as the
