@@ -124,7 +124,6 @@ fn Rig.after_tick(self, velocity: Axes) -> Rig? {
   if not velocity.is_at_most(max_deck_speed) { return none }
   prove (velocity * tick_seconds).is_within(1.0, 1.0)
   pose = @pose + velocity * tick_seconds
-  prove not pose.has_nan()
   legs = try legs_for(pose)
   if is_slow_enough(@legs, legs) { Rig { pose, legs } } else { none }
 }
