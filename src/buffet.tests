@@ -5,6 +5,7 @@ import math { tau }
 import random
 import vectors { Vec3 }
 import ./axes { Axes }
+import ./pace { Arrival }
 import ./platform { Command }
 import ./settings { Lean, Settings, Tuning }
 import ./station { Station }
@@ -40,18 +41,32 @@ fn Buffet.at(self, seconds: F64) -> Axes {
   }))
 }
 
-// A station, and the deck's pose after each of its ticks.
-type Flight { station: Station = Station(), poses: List<Axes> = [] }
+// A station, a simulator's frames, and the deck's pose after each tick. Times are in ticks.
+type Flight {
+  station: Station = Station(),
+  poses: List<Axes> = [],
+  period: F64,
+  next_frame: F64,
+  jitter: F64,  // the most by which one cue takes longer to arrive than another
+  rng: random.Rng,
+}
 
-fn Flight.new() -> Flight {
-  var flight = Flight {}
+fn Flight.random(edit rng: random.Rng) -> Flight {
+  rate = [50.0, 60.0, 100.0, 120.0, draw(edit rng, 50.0, 250.0)][rng.below(5)]
+  var flight = Flight {
+    period: 100.0 / rate,
+    next_frame: rng.float(),
+    jitter: draw(edit rng, 0.0, 0.2),
+    rng: random.new(rng.below(1_000_000)),
+  }
+
   flight.send(:detach)
   flight
 }
 
-fn Flight.send(edit self, command: Command) {
+fn Flight.send(edit self, command: Command, arrival: Arrival = 0.0) {
   sender = Endpoint { address: :v4(1), port: 5000 }
-  _ = @station.receive(sender, @station.senders.last_sequence(sender) + 1, command)
+  _ = @station.receive(sender, @station.senders.last_sequence(sender) + 1, command, arrival)
 }
 
 fn Flight.wait(edit self, ticks: Int) {
@@ -61,12 +76,18 @@ fn Flight.wait(edit self, ticks: Int) {
   }
 }
 
-// Sends a cue every `period` ticks, given the flight's time in seconds.
-fn Flight.stream(edit self, ticks: Int, cue_at: fn(F64) -> Axes, period: Int = 1) {
-  for tick in 0..ticks {
-    if tick % period == 0 { @send(:cue(cue_at(F64(@poses.size) / 100.0))) }
-    @wait(1)
+// Sends a cue for each frame in the next `ticks`, given the frame's time in seconds.
+fn Flight.stream(edit self, ticks: Int, cue_at: fn(F64) -> Axes) {
+  end = @poses.size + ticks
+  while @next_frame < F64(@poses.size) { @next_frame += @period }
+  while @next_frame < F64(end) {
+    arrives = @next_frame + @jitter * @rng.float()
+    while F64(@poses.size + 1) <= arrives { @wait(1) }
+    @send(:cue(cue_at(@next_frame / 100.0)), arrives - F64(@poses.size))
+    @next_frame += @period
   }
+
+  @wait(end - @poses.size)
 }
 
 // README.md's bounds on where a buffet takes the deck. They're doubled if it starts, stops or is
@@ -79,10 +100,10 @@ fn expect_near_center(poses: [Axes], times: F64 = 1.0) {
 
 test "a buffet doesn't carry the deck away, whenever its stream stops" (seed: Int) {
   set_time_limit(120s)
-  var flight = Flight(), rng = random.new(seed)
-  (buffet, period) = (Buffet.random(edit rng), 1 + rng.below(2))
-  ticks = 3 + rng.below(400)
-  flight.stream(ticks, t => buffet.at(t), period)
+  var rng = random.new(seed), flight = Flight.random(edit rng)
+  buffet = Buffet.random(edit rng)
+  ticks = 5 + rng.below(400)
+  flight.stream(ticks, t => buffet.at(t))
   flight.wait(1500)
   expect_near_center(flight.poses, times: if ticks < 200 { 2.0 } else { 1.0 })
   expect flight.station.platform.state is :parked
@@ -90,17 +111,17 @@ test "a buffet doesn't carry the deck away, whenever its stream stops" (seed: In
 
 test "a buffet doesn't carry the deck away, however its stream pauses or stutters" (seed: Int) {
   set_time_limit(120s)
-  var flight = Flight(), rng = random.new(seed)
-  (buffet, period) = (Buffet.random(edit rng), 1 + rng.below(2))
+  var rng = random.new(seed), flight = Flight.random(edit rng)
+  buffet = Buffet.random(edit rng)
   for _ in 0..3 {
-    flight.stream(200 + rng.below(100), t => buffet.at(t), period)
+    flight.stream(200 + rng.below(100), t => buffet.at(t))
     flight.wait([rng.below(25), 25, 100][rng.below(3)])
   }
 
   // The last cue may come long after the others.
-  flight.stream(200, t => buffet.at(t), period)
-  flight.wait(rng.below(23))
-  flight.stream(1, t => buffet.at(t))
+  flight.stream(200, t => buffet.at(t))
+  flight.wait(rng.below(22))
+  flight.send(:cue(buffet.at(F64(flight.poses.size) / 100.0)))
   flight.wait(300)
   expect_near_center(flight.poses, times: 2.0)
 }
@@ -118,7 +139,7 @@ fn fastest_tilt(poses: [Axes]) -> F64 {
 
 test "under any lean, a buffet neither hurries a tilt nor swings the heading" (seed: Int) {
   set_time_limit(120s)
-  var flight = Flight(), rng = random.new(seed)
+  var rng = random.new(seed), flight = Flight.random(edit rng)
   buffet = Buffet.random(edit rng)
 
   // A push whose jolt is brief leaves the legs room for all of the buffet.
@@ -149,8 +170,8 @@ fn random_tuning(edit rng: random.Rng) -> Tuning {
 
 test "a buffet doesn't carry the deck away across any change of settings" (seed: Int) {
   set_time_limit(120s)
-  var flight = Flight(), rng = random.new(seed)
-  (buffet, period) = (Buffet.random(edit rng), 1 + rng.below(2))
+  var rng = random.new(seed), flight = Flight.random(edit rng)
+  buffet = Buffet.random(edit rng)
   var times = 2.0
   for _ in 0..6 {
     tuning = random_tuning(edit rng)
@@ -160,11 +181,11 @@ test "a buffet doesn't carry the deck away across any change of settings" (seed:
     if tuning.fade is some(fade) and min(fade.surge, fade.sway) < 0.25 { times = 3.0 }
     if rng.below(3) == 0 {
       flight.send(:tune(Tuning { motion: :off }))
-      flight.stream([0, 2, 20, 200][rng.below(4)], t => buffet.at(t), period)
+      flight.stream([0, 2, 20, 200][rng.below(4)], t => buffet.at(t))
       flight.send(:tune(Tuning { motion: :on }))
     }
 
-    flight.stream(2 * (100 + rng.below(100)), t => buffet.at(t), period)
+    flight.stream(200 + rng.below(200), t => buffet.at(t))
   }
 
   expect_near_center(flight.poses, times)
@@ -174,15 +195,15 @@ test "on top of any steady push, a buffet shakes the deck where that push alone 
   seed: Int,
 ) {
   set_time_limit(120s)
-  var calm = Flight(), rng = random.new(seed)
-  (buffet, period) = (Buffet.random(edit rng), 1 + rng.below(2))
+  var rng = random.new(seed), calm = Flight.random(edit rng)
+  buffet = Buffet.random(edit rng)
   push = Axes.from(axis => {
     if rng.below(2) == 0 { 0.0 } else { strongest.along(axis) * (2.0 * rng.float() - 1.0) }
   })
 
   calm.send(:tune(Tuning { tilt: draw(edit rng, 0.0, 8.0) }))
   var rough = copy calm
-  calm.stream(2500, _ => push, period)
-  rough.stream(2500, t => push + buffet.at(t), period)
+  calm.stream(2500, _ => push)
+  rough.stream(2500, t => push + buffet.at(t))
   expect_near_center(rough.poses[2000..].map(pose => pose - calm.poses[2499]))
 }
