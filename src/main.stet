@@ -75,13 +75,13 @@ fn Server.handle(edit self, peer: net.Peer, datagram: [u8], arrival: Arrival) {
     some(:status) => @send(peer, protocol.status(@station.senders.last_sequence(sender), @station))
     some(:settings) =>
       @send(peer, protocol.current_settings(@station.senders.last_sequence(sender), @station))
-    some(:numbered(sequence, command)) => match @station.receive(
-      sender, sequence, command, arrival,
-    ) {
-      :accepted if command is :cue(_) => @unanswered.push((peer, sequence, command))
-      :accepted => @send(peer, protocol.accepted(sequence, command, @station))
-      :refused(refusal) => @send(peer, protocol.refused(sequence, command, refusal, @station))
-      :ignored => {}
+    some(:numbered(sequence, command)) => {
+      match @station.receive(sender, sequence, command, arrival) {
+        :accepted if command is :cue(_) => @unanswered.push((peer, sequence, command))
+        :accepted => @send(peer, protocol.accepted(sequence, command, @station))
+        :refused(refusal) => @send(peer, protocol.refused(sequence, command, refusal, @station))
+        :ignored => {}
+      }
     }
   }
 }

@@ -143,8 +143,8 @@ fn Motion.plan(
   // A cue's jolt is weakened by one share for all six axes, and its tilt by another. Before that,
   // `lean` takes one share of roll, pitch and yaw, and none of the other three.
   claim if request is some(requested) {
-    felt = @washout.jolt(requested, @rig.pose, settings, timing)
-    jolt = sensation.acceleration_for(@rig.pose, felt)
+    wanted = @washout.jolt(requested, @rig.pose, settings, timing)
+    jolt = sensation.acceleration_for(@rig.pose, wanted)
     any tilt_share: F64, turn_share: F64 {
       creeping = @creeping_toward(@washout.tilt(requested, settings) * tilt_share)
       kick = (jolt * tick_seconds).with_turn_scaled(turn_share)
