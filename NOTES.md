@@ -1,7 +1,7 @@
 # Notes
 
 ## Open questions
-None.
+- **Should `scale` come back slowly in a buffet, as `lean`'s share does?** While a hard jolt uses up the legs' room, softening gives a buffet more one way than the other. In a takeoff on a very rough runway, that can tilt the deck at 6°/s for a while, against rule 6. A slow recovery should mend it, but would also weaken jolts that there's room for, for up to 2 s, in any stream with some noise in it. The ticket doesn't let that change, so softening is as it was, and README.md gives the limit.
 
 ## Rules that must always hold
 1. No leg is ever too long or too short, or moves too fast.
@@ -37,10 +37,10 @@ None.
 - An acceleration beyond ±10,000 is invalid. A datagram gets no reply if it's over 1,024 bytes, isn't UTF-8, or doesn't begin with one of the six requests' words.
 - If the process stalls, it makes up the missed ticks before it reads another packet.
 - Nothing is saved. SIGTERM ends the server at once, and it starts again at center with the bridge attached and the starting settings.
-- A jolt fades by `fade` alone, even while a gain of 0 or `lean` keeps it from the pilot. Lifting those gives whatever is left of it.
+- A jolt goes on fading, even while a gain of 0 or `lean` keeps it from the pilot. Lifting those gives whatever is left of it.
 - `lean` holds for roll and for pitch separately. It's measured from the tilt that `gain`, `fade` and `tilt` call for, even if the legs have no room for all of that.
 - A deck that's already turning when `lean` or the tilt changes brakes gently, so it may swing farther off before it creeps back.
-- While the deck is farther off than `lean`, a turn toward the tilt is given. A turn away from it can only slow the creep back a little, or take back what an earlier turn added to it.
+- While the deck is farther off than `lean`, a turn toward the tilt is given, unless it's shaking. A turn away from it can only slow the creep back a little, or take back what an earlier turn added to it.
 - On a tilted deck, a yaw in the cabin's axes also changes the deck's roll or pitch. So `lean` fades it too, and `lean=0` gives a yaw only on a level deck.
 - If a `tune` has several mistakes, the advice is about the first setting at fault.
 - A cue that was accepted just before `motion=off`, in the same tick, still gets `ok`. It isn't played, and its error says so.

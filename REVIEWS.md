@@ -1,4 +1,5 @@
 # Reviews
+The six bugs below have since been fixed, and have tests.
 
 ## 2027-01-09, at 2511371
 Tried on the built server: odd numbers and text, datagrams of 1,024 and 1,025 bytes, IPv6, a source port of 0, a saved `settings` line, a full table of senders, stopping a hard flight from a console, and the motion switch and `fade` under steady and shaking streams, with a second sender and with a gap in the stream.
