@@ -29,7 +29,7 @@ pub fn ceiling(latest: Share, is_shaking: Bool) -> Share {
 
 // Returns the share of `kick`'s roll, pitch and yaw that may be added to the deck's velocity.
 // `offset` is the deck's pose, less the tilt that's wanted, and `most` comes from `ceiling`.
-pub fn turn_share(lean: Lean, offset: Axes, velocity: Axes, kick: Axes, most: Share) -> Share {
+pub fn turn_share(lean: Lean, offset: Axes, velocity: Axes, kick: Axes, most: Share) -> F64 {
   claim 0.0 <= result <= 1.0
   claim if lean is :off { result == 1.0 }
 
