@@ -5,6 +5,7 @@ import math { tau }
 import random
 import vectors { Vec3 }
 import ./axes { Axes }
+import ./helpers { random_between }
 import ./pace { Arrival }
 import ./platform { Command }
 import ./settings { Lean, Settings, Tuning }
@@ -17,18 +18,18 @@ data Wave { peak: Axes, hertz: F64, phase: Axes }
 
 data Buffet { waves: List<Wave> }
 
-// Half of these are at an end of the range.
-fn draw(edit rng: random.Rng, low: F64, high: F64) -> F64 {
-  [low, high, low + (high - low) * rng.float(), low + (high - low) * rng.float()][rng.below(4)]
-}
-
 // Up to three waves share the strength, each on some of the axes.
 fn Buffet.random(edit rng: random.Rng) -> Buffet {
   count = 1 + rng.below(3)
   waves = List.filled_by(count, _ => {
-    hertz = if rng.below(2) == 0 { draw(edit rng, 2.0, 5.0) } else { draw(edit rng, 5.0, 20.0) }
+    hertz = if rng.below(2) == 0 {
+      random_between(edit rng, 2.0, 5.0)
+    } else {
+      random_between(edit rng, 5.0, 20.0)
+    }
+
     limit = strongest * (min(hertz / 5.0, 1.0) / F64(count))
-    peak = Axes.from(axis => draw(edit rng, 0.0, limit.along(axis)))
+    peak = Axes.from(axis => random_between(edit rng, 0.0, limit.along(axis)))
     Wave { peak, hertz, phase: Axes.from(_ => tau * rng.float()) }
   })
 
@@ -52,11 +53,11 @@ type Flight {
 }
 
 fn Flight.random(edit rng: random.Rng) -> Flight {
-  rate = [50.0, 60.0, 100.0, 120.0, draw(edit rng, 50.0, 250.0)][rng.below(5)]
+  rate = [50.0, 60.0, 100.0, 120.0, random_between(edit rng, 50.0, 250.0)][rng.below(5)]
   var flight = Flight {
     period: 100.0 / rate,
     next_frame: rng.float(),
-    jitter: draw(edit rng, 0.0, 0.2),
+    jitter: random_between(edit rng, 0.0, 0.2),
     rng: random.new(rng.below(1_000_000)),
   }
 
@@ -147,7 +148,11 @@ test "under any lean, a buffet neither hurries a tilt nor swings the heading" (s
   for _ in 0..3 {
     lean: Lean = if rng.below(8) == 0 { :off } else { :within(15.0 * rng.float().powi(3)) }
     flight.send(:tune(Tuning { lean }))
-    push = Axes { surge: draw(edit rng, -1.5, 1.5), sway: draw(edit rng, -1.5, 1.5) }
+    push = Axes {
+      surge: random_between(edit rng, -1.5, 1.5),
+      sway: random_between(edit rng, -1.5, 1.5),
+    }
+
     ticks = 200 + rng.below(600)
     flight.stream(ticks, t => push + Axes.of(Vec3.zero(), buffet.at(t).angular()))
 
@@ -161,10 +166,12 @@ test "under any lean, a buffet neither hurries a tilt nor swings the heading" (s
 
 fn random_tuning(edit rng: random.Rng) -> Tuning {
   match rng.below(5) {
-    0 => Tuning { gain: Axes.from(_ => draw(edit rng, 0.0, 1.0)) }
-    1 => Tuning { tilt: draw(edit rng, 0.0, 15.0) }
-    2 => Tuning { lean: if rng.below(2) == 0 { :off } else { :within(draw(edit rng, 0.0, 15.0)) } }
-    else => Tuning { fade: Axes.from(_ => draw(edit rng, 0.05, 5.0)) }
+    0 => Tuning { gain: Axes.from(_ => random_between(edit rng, 0.0, 1.0)) }
+    1 => Tuning { tilt: random_between(edit rng, 0.0, 15.0) }
+    2 => Tuning {
+      lean: if rng.below(2) == 0 { :off } else { :within(random_between(edit rng, 0.0, 15.0)) },
+    }
+    else => Tuning { fade: Axes.from(_ => random_between(edit rng, 0.05, 5.0)) }
   }
 }
 
@@ -201,7 +208,7 @@ test "on top of any steady push, a buffet shakes the deck where that push alone 
     if rng.below(2) == 0 { 0.0 } else { strongest.along(axis) * (2.0 * rng.float() - 1.0) }
   })
 
-  calm.send(:tune(Tuning { tilt: draw(edit rng, 0.0, 8.0) }))
+  calm.send(:tune(Tuning { tilt: random_between(edit rng, 0.0, 8.0) }))
   var rough = copy calm
   calm.stream(2500, _ => push)
   rough.stream(2500, t => push + buffet.at(t))

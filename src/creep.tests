@@ -1,7 +1,9 @@
+import ./helpers { only }
+
 // Returns the position and the velocity on one axis at each tick of half a minute's creeping.
 fn creep_to_center(axis: Axis, position: F64, speed: F64) -> List<(F64, F64)> {
-  var pose = Axes.from(other => if other == axis { position } else { 0.0 })
-  var velocity = Axes.from(other => if other == axis { speed } else { 0.0 })
+  var pose = only(axis, position)
+  var velocity = only(axis, speed)
   var path = List<(F64, F64)>()
   for _ in 0..3000 {
     velocity += acceleration(pose, velocity, Axes {}) * tick_seconds

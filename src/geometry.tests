@@ -1,4 +1,5 @@
 import ./axes { Axis }
+import ./helpers { only }
 import ./instruments
 
 fn are_near(lengths: [F64; leg_count], expected: [F64; leg_count]) -> Bool {
@@ -28,7 +29,7 @@ test "dropping the right wing shortens the legs on the right" {
 test "leverage says what a nudge does to each leg" {
   pose = Axes { surge: 0.2, sway: -0.1, heave: 0.1, roll: 0.15, pitch: -0.2, yaw: 0.3 }
   axis = each(Axis.all)
-  nudged = pose + Axes.from(other => if other == axis { 1e-7 } else { 0.0 })
+  nudged = pose + only(axis, 1e-7)
   expect are_near(
     per_leg(leg => leverage(pose)[leg].along(axis)),
     per_leg(leg => (leg_lengths(nudged)[leg] - leg_lengths(pose)[leg]) / 1e-7),

@@ -1,15 +1,10 @@
 // These fly the whole of `motion`, and judge `lean` by the deck's poses.
 import random
-import ./motion { Motion, at_rest }
+import ./helpers { only, second }
+import ./motion { Motion, at_rest, hold }
 import ./settings { Degrees, Settings }
 
-const second = 100  // ticks
-
 fn leaning(degrees: Degrees) -> Settings { Settings { lean: :within(degrees) } }
-
-fn Motion.fly(edit self, request: Axes, ticks: Int, settings: Settings) {
-  for _ in 0..ticks { _ = @step(request, settings) }
-}
 
 // The pose at which gravity feels like this push.
 fn tilt_for(push: Axes) -> Axes {
@@ -43,7 +38,7 @@ fn expect_turns_stay_within_lean(seed: Int) {
   var motion = at_rest, rng = random.new(seed)
   degrees = [0.0, 0.1, 2.0, 15.0, 15.0 * rng.float()][rng.below(5)]
   push = Axes { surge: rng.float() - 0.5, sway: rng.float() - 0.5 } * F64(rng.below(2))
-  motion.fly(push, 12 * second, leaning(degrees))
+  _ = hold(edit motion, push, 12 * second, leaning(degrees))
 
   fade = 0.05 + 4.9 * rng.float()
   settings = Settings { ..leaning(degrees), fade: Axes.from(_ => fade) }
@@ -62,7 +57,7 @@ test "no turn carries the deck farther than lean from its tilt" (seed: Int) {
 
 test "a turn is given whole at first, fades out without a step, and gets most of the way to lean" {
   (axis, size) = (each(Axis.roll, :pitch), each(0.4, -0.4))
-  turn = Axes.from(other => if other == axis { size } else { 0.0 })
+  turn = only(axis, size)
   var motion = at_rest
   given = List.filled_by(2 * second, _ => motion.step(turn, leaning(2.0)).felt.along(axis) / size)
   expect given[0].is_near(1.0, 1e-9) and given[second].abs() < 0.2
@@ -89,9 +84,9 @@ test "softening keeps the direction of what lean leaves of a jolt" {
 
 test "a deck that a new lean leaves too far off creeps back, through a turn that leads away" {
   (axis, size) = (each(Axis.roll, :pitch), each(0.4, -0.4))
-  turn = Axes.from(other => if other == axis { size } else { 0.0 })
+  turn = only(axis, size)
   var motion = at_rest
-  motion.fly(turn, second, Settings {})
+  _ = hold(edit motion, turn, second, Settings {})
   while motion.velocity.along(axis) * size > 0.0 { _ = motion.step(Axes {}) }
   expect motion.gap(axis, Axes {}) > 15.0
 
@@ -109,7 +104,7 @@ test "no turn widens the gap to a tilt that has changed" (seed: Int) {
   var motion = at_rest, rng = random.new(seed)
   push = Axes { surge: rng.float() - 0.5, sway: rng.float() - 0.5 } * 3.0
   degrees = [0.0, 0.5, 2.0][rng.below(3)]
-  motion.fly(push, 5 * second, Settings { tilt: 0.0 })
+  _ = hold(edit motion, push, 5 * second, Settings { tilt: 0.0 })
 
   for turn in random_turns(edit rng) {
     before = copy motion
@@ -125,7 +120,7 @@ test "while a tilt is building, a turn toward it is given, and so is a yaw" {
   push = Axes { surge: 2.0 }
   turn = each(Axes { pitch: 0.2 }, Axes { yaw: 0.2 }, Axes { yaw: -0.2 })
   var motion = at_rest
-  motion.fly(push, second, leaning(2.0))
+  _ = hold(edit motion, push, second, leaning(2.0))
   var free = copy motion
   for _ in 0..30 {
     expect motion.step(push + turn, leaning(2.0)) == free.step(push + turn)
@@ -134,18 +129,18 @@ test "while a tilt is building, a turn toward it is given, and so is a yaw" {
 
 test "with no lean at all, a deck that has crept level still gives a yaw" {
   var motion = at_rest
-  motion.fly(Axes { surge: 1.0, sway: 1.0 }, each(0, second), leaning(0.0))
-  motion.fly(Axes {}, 12 * second, leaning(0.0))
+  _ = hold(edit motion, Axes { surge: 1.0, sway: 1.0 }, each(0, second), leaning(0.0))
+  _ = hold(edit motion, Axes {}, 12 * second, leaning(0.0))
   expect motion.step(Axes { yaw: 0.4 }, leaning(0.0)).error().is_near(Axes {}, 1e-3)
 }
 
 test "a turn that has hurried a tilt may be taken back, but not so far as to stall the tilt" {
   push = Axes { surge: 3.0 }
   var motion = at_rest
-  motion.fly(push, 2 * second, leaning(1.0))
-  motion.fly(Axes { ..push, pitch: 0.3 }, 10, leaning(1.0))
+  _ = hold(edit motion, push, 2 * second, leaning(1.0))
+  _ = hold(edit motion, Axes { ..push, pitch: 0.3 }, 10, leaning(1.0))
   expect motion.velocity.pitch.to_degrees() > 3.5
 
-  motion.fly(Axes { ..push, pitch: -1.0 }, 5, leaning(1.0))
+  _ = hold(edit motion, Axes { ..push, pitch: -1.0 }, 5, leaning(1.0))
   expect 2.3 < motion.velocity.pitch.to_degrees() < 2.5
 }

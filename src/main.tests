@@ -6,6 +6,7 @@ import server/scenarios { checkpoint, send_sigterm, udp_connect_to, wait, write_
 import ./axes { Axes, Axis }
 import ./instruments
 import ./motion
+import ./replies { axes_in, field, numbers, tick_of }
 import ./settings { Switch }
 
 with scenarios
@@ -24,15 +25,6 @@ fn send(client: Str, datagram: [u8]) -> Text {
 
 const zeros = "0.000000,0.000000,0.000000,0.000000,0.000000,0.000000"
 const centered = "2.800000,2.800000,2.800000,2.800000,2.800000,2.800000"
-
-fn field(reply: Str, name: Str) -> Text {
-  (_, rest) = reply.cut_text(" {name}=")
-  (rest else panic("the reply has no {name}")).trim().cut(' ').0
-}
-
-fn numbers(reply: Str, name: Str) -> List<F64> {
-  field(reply, name).split(',').map(word => word.to_float() else panic("{name} isn't numbers"))
-}
 
 test "the platform starts at center, and tells a cue at the bridge that none of it was felt" {
   with_server(() => {
@@ -92,11 +84,6 @@ test "a cue that's replaced before its tick is told that the pilot didn't feel i
   })
 }
 
-fn axes_in(reply: Str, name: Str) -> Axes {
-  values = numbers(reply, name)
-  Axes.from(axis => values[Int(axis)])
-}
-
 fn cue_request(number: Int, cue: Axes) -> Text {
   "cue {number} {cue.array().map(value => "{value}").join(" ")}"
 }
@@ -149,9 +136,7 @@ type Turns = List<Turn> where it.size <= 8
 
 data Exchange { cue: Axes? = none, switch: Switch? = none, reply: Text }
 
-fn Exchange.tick(self) -> Int {
-  field(@reply, "tick").to_int() else panic("tick isn't a number")
-}
+fn Exchange.tick(self) -> Int { tick_of(@reply) }
 
 fn exchange(sender: Sender, number: Int, packet: Packet) -> Exchange {
   match packet {
@@ -186,12 +171,12 @@ fn take_turns(turns: [Turn]) -> List<Exchange> {
 }
 
 // Asks for the status at least once in every tick, for longer than the turns can take.
-fn watch(turns: [Turn]) -> List<Exchange> {
+fn watch(turns: [Turn]) -> List<Text> {
   ticks = 10 + turns.sum(turn => 2 * turn.packets.size + turn.silent_ticks + 1)
-  var watched: List<Exchange> = [Exchange { reply: send("sim", "status") }]
-  while watched[watched.size - 1].tick() < watched[0].tick() + ticks {
+  var watched: List<Text> = [send("sim", "status")]
+  while tick_of(watched[watched.size - 1]) < tick_of(watched[0]) + ticks {
     wait(4ms)
-    watched.push(Exchange { reply: send("sim", "status") })
+    watched.push(send("sim", "status"))
   }
 
   watched
@@ -201,7 +186,7 @@ fn watch(turns: [Turn]) -> List<Exchange> {
 // instruments read from the watcher's poses. Returns the reasons that cues were refused for.
 fn check_every_error(turns: [Turn]) -> Set<Text> {
   (sent, watched) = tasks.all(() => take_turns(turns), () => watch(turns))
-  reports = Map.of(watched, seen => (seen.tick(), seen.reply))
+  reports = Map.of(watched, seen => (tick_of(seen), seen))
   var playing = Map<Int, Axes>(), reasons = Set<Text>()
   switches = sent.filter(one => one.switch is not none)
   for one in sent {
@@ -216,7 +201,8 @@ fn check_every_error(turns: [Turn]) -> Set<Text> {
     }
   }
 
-  for one in sent + watched.filter(seen => seen.tick() >= watched[0].tick() + 2) {
+  statuses = watched.filter(seen => tick_of(seen) >= tick_of(watched[0]) + 2)
+  for one in sent + statuses.map(reply => Exchange { reply }) {
     recent = [2, 1, 0].map(ago => reports.get(one.tick() - ago) else panic("a tick was missed"))
     expect field(one.reply, "scale") == field(recent[2], "scale")
 
@@ -429,13 +415,13 @@ test "lean holds a roll back, and the chop goes on through it" {
 test "tunes don't prolong a stream, and settings last through parking and the bridge" {
   with_server(() => {
     _ = send("sim", "detach 1")
-    cue = Exchange { reply: send("sim", "cue 2 0.01 0 0 0 0 0") }
+    cue = send("sim", "cue 2 0.01 0 0 0 0 0")
     var number = 3, state = ""
     while state != "parked" {
       wait(50ms)
-      tuned = Exchange { reply: send("sim", "tune {number} tilt=6") }
-      state = field(tuned.reply, "state")
-      expect tuned.tick() < cue.tick() + if state == "cueing" { 30 } else { 2000 }
+      tuned = send("sim", "tune {number} tilt=6")
+      state = field(tuned, "state")
+      expect tick_of(tuned) < tick_of(cue) + if state == "cueing" { 30 } else { 2000 }
       number += 1
     }
 
@@ -636,9 +622,9 @@ test "a lone cue and a slow stream are played" {
       _ = send("sim", "cue {number} 2 0 0 0 0 0")
     }
 
-    last = Exchange { reply: send("sim", "status") }
-    expect last.tick() == Exchange { reply: first }.tick() + 200
-    pose = axes_in(last.reply, "pose")
+    last = send("sim", "status")
+    expect tick_of(last) == tick_of(first) + 200
+    pose = axes_in(last, "pose")
     expect pose.surge.is_near(0.37, 0.03) and pose.pitch.is_near(0.072, 0.005)
   })
 }

@@ -1,22 +1,18 @@
 import random
 import ./axes { Axis }
+import ./helpers { only, random_between, second }
 import ./instruments
 
-const second = 100  // ticks
-
-fn only(axis: Axis, size: F64) -> Axes {
-  Axes.from(other => if other == axis { size } else { 0.0 })
-}
-
-// Returns what came of the last tick.
-fn Motion.hold(
-  edit self,
+// Steps for that many ticks, which may be none, and returns what came of the last.
+pub fn hold(
+  edit motion: Motion,
   request: Axes?,
   ticks: Int,
   settings: Settings = Settings {},
 ) -> Delivery {
-  for _ in 1..ticks { _ = @step(request, settings) }
-  @step(request, settings)
+  var last = Delivery {}
+  for _ in 0..ticks { last = motion.step(request, settings) }
+  last
 }
 
 // In degrees a second, about whatever axis the cabin is turning.
@@ -54,7 +50,7 @@ test "a deck is at rest only if it's both at center and stopped" {
 
 test "a request that isn't a number stops the deck, which can still creep home" {
   var motion = at_rest
-  _ = motion.hold(Axes { heave: 1.0 }, 10)
+  _ = hold(edit motion, Axes { heave: 1.0 }, 10)
   expect motion.step(Axes { surge: F64.nan() }).scale == 0.0
   motion.expect_unnoticed_return()
 }
@@ -65,7 +61,7 @@ test "a brief jolt is given by moving, with hardly any tilt" {
   var motion = at_rest
   expect motion.step(request) == Delivery { request, felt: request }
 
-  expect motion.hold(request, 9).error().is_near(Axes {}, 0.45)
+  expect hold(edit motion, request, 9).error().is_near(Axes {}, 0.45)
   expect motion.rig.pose.along(axis) * request.along(axis) > 0.004
   for _ in 0..2 * second {
     _ = motion.step(Axes {})
@@ -77,14 +73,14 @@ test "the start of a turn is given by turning" {
   axis = each(Axis.roll, :pitch, :yaw)
   var motion = at_rest
   expect motion.step(only(axis, 0.4)).error().is_near(Axes {}, 1e-9)
-  expect motion.hold(only(axis, 0.4), 20).error().is_near(Axes {}, 0.2)
+  expect hold(edit motion, only(axis, 0.4), 20).error().is_near(Axes {}, 0.2)
   expect motion.velocity.along(axis).to_degrees() > 3.0
 }
 
 test "a sustained push is given by tilting, from center" {
   request = each(Axes { surge: 1.0 }, Axes { sway: 1.0 }, Axes { surge: -1.0, sway: 0.5 })
   var motion = at_rest
-  error = motion.hold(request, 20 * second).error()
+  error = hold(edit motion, request, 20 * second).error()
   expect error.surge.abs() < 1e-4 and error.sway.abs() < 1e-4
   expect motion.rig.pose.linear().length() < 1e-4
   expect sensation.at_rest(motion.rig.pose).is_near(request - error, 1e-4)
@@ -143,19 +139,21 @@ test "a tilt points along its push all the way" {
 
 test "a push that comes back after a silence is a jolt again" {
   var motion = at_rest
-  _ = motion.hold(Axes { heave: -1.0 }, 5 * second)
-  _ = motion.hold(none, 3 * second)
+  _ = hold(edit motion, Axes { heave: -1.0 }, 5 * second)
+  _ = hold(edit motion, none, 3 * second)
   expect motion.step(Axes { heave: -1.0 }).error().is_near(Axes {}, 0.11)
 }
 
 test "a sustained heave can't be given, and the error says so" {
   var motion = at_rest
-  expect motion.hold(Axes { heave: -1.0 }, 20 * second).error().is_near(Axes { heave: -1.0 }, 1e-4)
+  expect hold(edit motion, Axes { heave: -1.0 }, 20 * second)
+    .error()
+    .is_near(Axes { heave: -1.0 }, 1e-4)
 }
 
 test "a buffet is felt on top of a sustained heave" {
   var motion = at_rest
-  _ = motion.hold(Axes { heave: -1.0 }, 20 * second)
+  _ = hold(edit motion, Axes { heave: -1.0 }, 20 * second)
   buffet = each(0.5, -0.5)
   expect motion.step(Axes { heave: buffet - 1.0 }).error().is_near(Axes { heave: -1.0 }, 1e-4)
 }
@@ -163,21 +161,21 @@ test "a buffet is felt on top of a sustained heave" {
 test "the pilot doesn't notice the return after a jolt" {
   axis = each(Axis.all)
   var motion = at_rest
-  _ = motion.hold(only(axis, 1.0), 10)
+  _ = hold(edit motion, only(axis, 1.0), 10)
   motion.expect_unnoticed_return()
 }
 
 test "the return from a turn about all three axes is too slow to notice" {
   var motion = at_rest
-  _ = motion.hold(Axes { roll: 0.5, pitch: 0.5, yaw: -0.5 }, 50)
-  _ = motion.hold(none, 4 * second)
+  _ = hold(edit motion, Axes { roll: 0.5, pitch: 0.5, yaw: -0.5 }, 50)
+  _ = hold(edit motion, none, 4 * second)
   Axes { roll, pitch, yaw, .. } = motion.velocity
   expect roll.hypot(pitch).hypot(yaw).to_degrees() < 2.5
 }
 
 test "braking after a jolt along all three axes is too gentle to notice" {
   var motion = at_rest
-  _ = motion.hold(Axes { surge: 1.0, sway: 1.0, heave: 1.0 }, 10)
+  _ = hold(edit motion, Axes { surge: 1.0, sway: 1.0, heave: 1.0 }, 10)
   before = motion.velocity
   _ = motion.step(none)
   expect (motion.velocity - before).linear().length() / tick_seconds < 0.17
@@ -185,7 +183,7 @@ test "braking after a jolt along all three axes is too gentle to notice" {
 
 test "a bump isn't followed by one the other way" {
   var motion = at_rest
-  _ = motion.hold(only(each(Axis.surge, :sway, :heave), 1.5), 10)
+  _ = hold(edit motion, only(each(Axis.surge, :sway, :heave), 1.5), 10)
   for _ in 0..20 * second { expect motion.step(Axes {}).error().is_near(Axes {}, 0.11) }
   expect motion.rig.legs == rig.centered_legs
 }
@@ -199,12 +197,12 @@ fn Motion.has_no_rebound(self) -> Bool {
 test "a bump has no rebound if it goes up and down, or follows another after half a second" {
   bump = Axes { heave: each(-3.0, 0.5) }
   var motion = at_rest
-  _ = motion.hold(bump, 10)
+  _ = hold(edit motion, bump, 10)
   if each(true, false) {
-    _ = motion.hold(-bump, 10)
+    _ = hold(edit motion, -bump, 10)
   } else {
-    _ = motion.hold(Axes {}, each(51, 200))
-    _ = motion.hold(bump, 10)
+    _ = hold(edit motion, Axes {}, each(51, 200))
+    _ = hold(edit motion, bump, 10)
   }
 
   expect motion.has_no_rebound()
@@ -218,7 +216,7 @@ test "a bump has no rebound after a faint shake, or well after a buffet in a pul
   }
 
   for _ in 0..calm_ticks { _ = motion.step(Axes {}) }
-  _ = motion.hold(Axes { heave: -3.0 }, 10)
+  _ = hold(edit motion, Axes { heave: -3.0 }, 10)
   expect motion.has_no_rebound()
 }
 
@@ -236,7 +234,7 @@ test "a buffet in a pull that ends in zeros has only a last swing, and not the p
 
 test "the end of a push is a jolt, unless the requests just stop" {
   var motion = at_rest
-  _ = motion.hold(Axes { surge: 1.0 }, 20 * second)
+  _ = hold(edit motion, Axes { surge: 1.0 }, 20 * second)
   var cut = copy motion
   expect cut.step(Axes {}).error().surge.abs() < 1e-4
   motion.expect_unnoticed_return()
@@ -272,7 +270,7 @@ fn hard_jolt(signs: Int) -> Axes {
 
 test "a jolt that's too strong keeps its direction on a tilted deck" {
   var motion = at_rest
-  _ = motion.hold(Axes { surge: each(4.0, -4.0), sway: each(3.0, -3.0) }, 10 * second)
+  _ = hold(edit motion, Axes { surge: each(4.0, -4.0), sway: each(3.0, -3.0) }, 10 * second)
   expect min(motion.rig.pose.roll.abs(), motion.rig.pose.pitch.abs()) > 0.15
   for signs in 0..64 {
     expect 0.0 < motion.expect_direction_kept(hard_jolt(signs)) < 0.6
@@ -310,14 +308,14 @@ test "a tilt that's weakened for want of room keeps its direction to within a de
 test "a push that's too strong gets the steepest tilt, in its own direction" {
   request = Axes { surge: -8.0, sway: 6.0 }
   var motion = at_rest
-  felt = request - motion.hold(request, 30 * second).error()
+  felt = request - hold(edit motion, request, 30 * second).error()
   expect felt.surge.is_near(-0.8 * 2.538, 0.001) and felt.sway.is_near(0.6 * 2.538, 0.001)
 }
 
 test "a hard jolt leaves room for the tilt that follows it" {
   request = only(each(Axis.surge, :sway), each(6.0, -6.0))
   var motion = at_rest
-  _ = motion.hold(request, 8 * second)
+  _ = hold(edit motion, request, 8 * second)
   expect sensation.at_rest(motion.rig.pose).linear().xy().length() > 2.4
 }
 
@@ -397,15 +395,6 @@ test "a swing from one extreme to the other, and then silence, needs no bump" {
   for tick in 0..5 * second { motion.step_without_bump(outward * (0.02 * F64(tick))) }
   for _ in 0..second { motion.step_without_bump(outward * -100.0) }
   motion.expect_unnoticed_return()
-}
-
-// Half of these are at an end of the range.
-fn random_between(edit rng: random.Rng, low: F64, high: F64) -> F64 {
-  match rng.below(4) {
-    0 => low
-    1 => high
-    else => low + (high - low) * rng.float()
-  }
 }
 
 fn random_settings(edit rng: random.Rng) -> Settings {
@@ -495,7 +484,7 @@ test "under a steady cue whose jolt has faded, new settings only make the deck c
   var motion = at_rest, rng = random.new(seed)
   size = F64(10).pow(rng.float() * 5.0 - 1.0)
   cue = Axes.from(_ => size * (rng.float() * 2.0 - 1.0))
-  _ = motion.hold(cue, 2 * second, Settings {
+  _ = hold(edit motion, cue, 2 * second, Settings {
     ..random_settings(edit rng),
     fade: Axes.from(_ => 0.05),
   })
@@ -580,6 +569,6 @@ test "README.md's settings tame the roll and the rejected takeoff as it says" {
   expect_measures(wrong_way, takeoff.0, takeoff.1)
 
   var motion = at_rest
-  expect motion.hold(Axes { surge: 3.0 }, 10 * second, settings).felt.surge
+  expect hold(edit motion, Axes { surge: 3.0 }, 10 * second, settings).felt.surge
     .is_near(sustained, 0.051)
 }

@@ -1,4 +1,5 @@
 import ./axes { Axis }
+import ./helpers { only }
 
 const push = Axes { surge: 2.0 }
 
@@ -144,13 +145,13 @@ test "the bridge can't attach until the platform is back at rest" {
 // Jolts the deck off center, and searches for the cue that has it back there one tick later.
 fn passing_through_center(axis: Axis, size: F64) -> Platform {
   var away = detached(), back = detached()
-  away.stream(Axes.from(other => if other == axis { size } else { 0.0 }), 1)
+  away.stream(only(axis, size), 1)
 
   var too_weak = 0.0, too_strong = -4.0 * size
   for _ in 0..40 {
     middle = (too_weak + too_strong) / 2.0
     back = away
-    back.stream(Axes.from(other => if other == axis { middle } else { 0.0 }), 1)
+    back.stream(only(axis, middle), 1)
     if back.motion.rig.pose.along(axis) * size > 0.0 {
       too_weak = middle
     } else {

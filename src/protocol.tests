@@ -1,5 +1,6 @@
 import addr { Endpoint }
 import ./instruments
+import ./replies { says }
 
 expect parse("status\r\n") == :status
 expect parse(" attach  9223372036854775807") == :numbered(Int.max_value(), :attach)
@@ -110,14 +111,6 @@ test "a refusal gives its own reason" {
   expect refused(7, :attach, refusal, Station()).starts_with("refused 7 reason={word} tick=0 ")
 }
 
-// Whether the reply's field has these numbers, to within `tolerance`.
-fn says(reply: Str, name: Str, expected: [F64], tolerance: F64) -> Bool {
-  field = reply.words().filter_map(word => word.strip_prefix("{name}=")).first() else return false
-  numbers = field.split(',').map(word => word.to_float() else F64.nan())
-  numbers.size == expected.size
-    and every at, number in numbers { number.is_near(expected[at], tolerance) }
-}
-
 test "a cue that's refused in someone else's flight gets its own error, for any reason" {
   refusal = each(Refusal.busy, :too_many_senders)
   streamer = Endpoint { address: :v4(1), port: 5000 }
@@ -136,15 +129,15 @@ test "a cue that's refused in someone else's flight gets its own error, for any 
 
 // A cue that's sent at every tick, or else silence.
 data Phase { cue: [i8; 6]?, ticks: u8 }
-type Flight = List<Phase> where it.size <= 6
+type Phases = List<Phase> where it.size <= 6
 
 // Checks the reply at each tick against the instruments, and returns the state at the end.
-fn fly_checking_replies(flight: [Phase]) -> State {
+fn fly_checking_replies(phases: [Phase]) -> State {
   sender = Endpoint { address: :v4(1), port: 5000 }
   var station = Station(), earlier = Axes {}, middle = Axes {}
   var asked = Axes {}, asked_until = 0
   _ = station.receive(sender, 1, :detach)
-  for phase in flight + [Phase { cue: none, ticks: 255 }] {
+  for phase in phases + [Phase { cue: none, ticks: 255 }] {
     for _ in 0..phase.ticks {
       if phase.cue is some(values) {
         asked = Axes.from(axis => F64(values[Int(axis)]) / 8.0)
@@ -187,4 +180,4 @@ test "every reply is true, from a tumble on all six axes until the deck has park
   expect fly_checking_replies(tumble + List.filled(9, Phase { cue: none, ticks: 255 })) is :parked
 }
 
-test "every reply is true, on any flight" (flight: Flight) { _ = fly_checking_replies(flight) }
+test "every reply is true, on any flight" (phases: Phases) { _ = fly_checking_replies(phases) }

@@ -1,4 +1,5 @@
 import random
+import ./helpers { only }
 import ./instruments
 
 // Any span that softening allows has center in it, and keeps every leg within the reserves.
@@ -7,7 +8,7 @@ fn random_span(edit rng: random.Rng) -> Span {
   for _ in 0..40 {
     axis = Axis.all[rng.below(6)]
     reach = max_travel.along(axis) * (rng.float() * 2.0 - 1.0)
-    wider = span.including(Axes.from(other => if other == axis { reach } else { 0.0 }))
+    wider = span.including(only(axis, reach))
     if wider.grid([0.0, 1.0]).all(is_within_reserves) { span = wider }
   }
 

@@ -1,5 +1,6 @@
 import math { tau }
 import ./axes { Axis }
+import ./helpers { only }
 
 fn Washout.hold(edit self, request: Axes, seconds: F64, settings: Settings = Settings {}) {
   for _ in 0..(seconds / tick_seconds).round().to_int_clamped(0, 10_000) {
@@ -9,7 +10,7 @@ fn Washout.hold(edit self, request: Axes, seconds: F64, settings: Settings = Set
 
 test "a jolt fades over a quarter of a second, and the start of a turn over one" {
   axis = each(Axis.all)
-  request = Axes.from(other => if other == axis { 1.0 } else { 0.0 })
+  request = only(axis, 1.0)
   var washout = Washout()
   expect washout.jolt(request, Axes {}, Settings {}) == request
 
