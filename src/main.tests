@@ -1,5 +1,5 @@
 // These tests run the real main on a simulated network and clock.
-import math { pi }
+import math { tau }
 import random
 import tasks
 import server/scenarios { checkpoint, send_sigterm, udp_connect_to, wait, write_bytes }
@@ -14,6 +14,7 @@ with scenarios
 fn with_server(scenario: fn()) {
   scenarios.run(main, settings: ["--listen", "127.0.0.1:8090"], () => {
     udp_connect_to("sim", 8090)
+    udp_connect_to("console", 8090)
     scenario()
   })
 }
@@ -110,7 +111,7 @@ test "a cue that's refused as busy gets its own error, and leaves the stream's a
   with_server(() => {
     udp_connect_to("other", 8090)
     _ = send("sim", "detach 1")
-    for number in 2..802 { _ = send("sim", "cue {number} 2 0 0 0 0 0") }
+    _ = stream(800, _ => Axes { surge: 2.0 })
     leaning = Axes { heave: -0.21 }  // A tilt takes a little weight off the seat.
     expect axes_in(send("sim", "cue 802 2 0 0 0 0 0"), "error").is_near(leaning, 0.02)
 
@@ -263,7 +264,7 @@ test "silence settles the platform, and then the bridge can attach" {
 test "a settling platform reports the tilt that the pilot still feels" {
   with_server(() => {
     _ = send("sim", "detach 1")
-    for number in 2..300 { _ = send("sim", "cue {number} 2 0 0 0 0 0") }
+    _ = stream(298, _ => Axes { surge: 2.0 })
     wait(1s)
 
     reply = send("sim", "status")
@@ -304,14 +305,20 @@ test "of two streams and an operator who all act at once, just one has its way" 
 const ones = "1.000000,1.000000,1.000000,1.000000,1.000000"
 const first_fade = "fade=0.250000,0.250000,0.250000,1.000000,1.000000,1.000000"
 
-// Sends a cue at every tick, given the seconds since the first, and returns the replies.
-fn stream(ticks: Int, cue_at: fn(F64) -> Axes) -> List<Text> {
-  last = send("sim", "status").words().get(1)?.to_int() else panic("status has no number")
-  List.filled_by(ticks, at => send("sim", cue_request(last + 1 + at, cue_at(F64(at) / 100.0))))
-}
+// How long a request that's answered at once takes on the simulated network.
+const round_trip = 3ms
 
-// Returns the last reply.
-fn hold(cue: Axes, ticks: Int) -> Text { stream(ticks, _ => cue)[ticks - 1] }
+// The simulator sends a cue at every tick, counted from 0, and this returns the replies. An
+// accepted cue is answered after its tick, but a refusal comes at once, so the rest of the tick is
+// waited out.
+fn stream(ticks: Int, cue_at: fn(Int) -> Axes) -> List<Text> {
+  last = send("sim", "status").words().get(1)?.to_int() else panic("status has no number")
+  List.filled_by(ticks, tick => {
+    reply = send("sim", cue_request(last + 1 + tick, cue_at(tick)))
+    if reply.starts_with("refused ") { wait(10ms - round_trip) }
+    reply
+  })
+}
 
 fn tune(client: Str, number: Int, settings: Str) {
   expect send(client, "tune {number} {settings}").starts_with("ok {number} ")
@@ -319,7 +326,6 @@ fn tune(client: Str, number: Int, settings: Str) {
 
 test "settings are tuned whole or not at all, at the bridge and in another's flight" {
   with_server(() => {
-    udp_connect_to("console", 8090)
     expect send("sim", "settings")
       == "ok 0 gain=1.000000,{ones} {first_fade} tilt=15.000000 lean=off motion=on\n"
     tuned = send("sim", "tune 1 tilt=4 gain=0.5,1,1,1,1,1")
@@ -342,7 +348,7 @@ test "settings are tuned whole or not at all, at the bridge and in another's fli
     expect field(first, "error") == "1.000000,0.000000,0.000000,0.000000,0.000000,0.000000"
     expect field(first, "scale") == "1.000000"
 
-    shallow = hold(Axes { surge: 2.0 }, 500)
+    shallow = stream(500, _ => Axes { surge: 2.0 })[499]
     expect axes_in(shallow, "pose").pitch.is_near(0.070, 0.002)
     expect axes_in(shallow, "error").surge.is_near(1.32, 0.1)
     steeper = send("console", "tune 1 tilt=15")
@@ -350,7 +356,7 @@ test "settings are tuned whole or not at all, at the bridge and in another's fli
     expect field(steeper, "error") == field(shallow, "error")
     expect send("console", "cue 2 0 0 0 0 0 0").starts_with("refused 2 reason=busy ")
 
-    last = hold(Axes { surge: 2.0 }, 300)
+    last = stream(300, _ => Axes { surge: 2.0 })[299]
     expect axes_in(last, "pose").pitch.is_near(0.102, 0.002)
     expect axes_in(last, "error").surge.is_near(1.0, 0.1)
   })
@@ -358,7 +364,6 @@ test "settings are tuned whole or not at all, at the bridge and in another's fli
 
 test "a console that tunes during a steady pull doesn't bring its jolt back" {
   with_server(() => {
-    udp_connect_to("console", 8090)
     _ = send("sim", "detach 1")
     (replies, _) = tasks.all(
       () => stream(600, _ => Axes { heave: -4.0 }),
@@ -379,18 +384,19 @@ test "fade sets how long a jolt lasts" {
   with_server(() => {
     _ = send("sim", "detach 1")
     if fade != "" { tune("sim", 2, "fade=0.25,0.25,{fade},1,1,1") }
-    expect axes_in(hold(Axes { heave: -1.0 }, 10), "error").heave.is_near(error, 0.05)
+    expect axes_in(stream(10, _ => Axes { heave: -1.0 })[9], "error").heave.is_near(error, 0.05)
   })
 }
 
-fn chop(seconds: F64) -> F64 { 0.5 * (10.0 * pi * seconds).sin() }
+fn chop(tick: Int) -> F64 { 0.5 * (tau * F64(tick) / 20.0).sin() }
 
 test "lean holds a roll back, and the chop goes on through it" {
   lean = each(2, 0)
   with_server(() => {
     _ = send("sim", "detach 1")
     tune("sim", 2, "lean={lean}")
-    replies = stream(600, t => Axes { heave: chop(t), roll: if t < 1.0 { 0.4 } else { 0.0 } })
+    replies =
+      stream(600, tick => Axes { heave: chop(tick), roll: if tick < 100 { 0.4 } else { 0.0 } })
 
     expect replies.all(reply => field(reply, "scale") == "1.000000")
     expect replies.all(reply => axes_in(reply, "error").sway.abs() <= 0.36)
@@ -399,7 +405,7 @@ test "lean holds a roll back, and the chop goes on through it" {
     // That can count twice, since a jolt may make up for it, and creeping then takes that back.
     var level = motion.at_rest
     for at, reply in replies {
-      error = level.step(Axes { heave: chop(F64(at) / 100.0) }).error()
+      error = level.step(Axes { heave: chop(at) }).error()
       expect axes_in(reply, "error").heave.is_near(error.heave, 0.012)
     }
 
@@ -469,26 +475,10 @@ test "the motion switch is tuned like any setting, and refuses cues until it's o
 
     tune("sim", 5, "motion=on tilt=4")
     expect stream(100, _ => Axes {}).all(answer => answer.starts_with("ok "))
-    first = hold(Axes { surge: 2.0 }, 1)
+    first = stream(1, _ => Axes { surge: 2.0 })[0]
     expect field(first, "state") == "cueing" and field(first, "error") == zeros
     expect field(first, "pose") == "0.000200,0.000000,0.000000,0.000000,0.000000,0.000000"
   })
-}
-
-// Streams one cue, while a console acts. A refusal comes at once, so it's followed by a tick's
-// wait.
-fn stream_beside(cue: Axes, ticks: Int, console: fn()) -> List<Text> {
-  udp_connect_to("console", 8090)
-  _ = send("sim", "detach 1")
-  (replies, _) = tasks.all(
-    () => List.filled_by(ticks, at => {
-      reply = send("sim", cue_request(at + 2, cue))
-      if reply.starts_with("refused ") { wait(10ms) }
-      reply
-    }),
-    () => console(),
-  )
-  replies
 }
 
 // Each reply's reason, or "ok", with repeats left out.
@@ -501,15 +491,19 @@ fn verdicts(replies: [Text]) -> List<Text> {
 
 test "a console brings the deck home and attaches the bridge, while the simulator streams on" {
   with_server(() => {
-    replies = stream_beside(Axes { surge: 0.01 }, 800, () => {
-      wait(1s)
-      expect send("console", "attach 1").starts_with("refused 1 reason=still_moving ")
-      tune("console", 2, "motion=off")
-      expect send("console", "cue 3 0 0 0 0 0 0").starts_with("refused 3 reason=motion_off ")
-      wait(6s)
-      expect field(send("console", "status"), "state") == "parked"
-      expect send("console", "attach 4").starts_with("ok 4 ")
-    })
+    _ = send("sim", "detach 1")
+    (replies, _) = tasks.all(
+      () => stream(800, _ => Axes { surge: 0.01 }),
+      () => {
+        wait(1s)
+        expect send("console", "attach 1").starts_with("refused 1 reason=still_moving ")
+        tune("console", 2, "motion=off")
+        expect send("console", "cue 3 0 0 0 0 0 0").starts_with("refused 3 reason=motion_off ")
+        wait(6s)
+        expect field(send("console", "status"), "state") == "parked"
+        expect send("console", "attach 4").starts_with("ok 4 ")
+      },
+    )
 
     expect verdicts(replies) == ["ok", "motion_off", "bridge_attached"]
   })
@@ -517,17 +511,21 @@ test "a console brings the deck home and attaches the bridge, while the simulato
 
 test "a tilted deck creeps home once the motion is off, and the bridge has to wait for it" {
   with_server(() => {
-    replies = stream_beside(Axes { surge: 2.0 }, 500, () => {
-      wait(2s)
-      expect axes_in(send("console", "status"), "pose").pitch.is_near(0.072, 0.005)
-      tune("console", 1, "motion=off")
-      wait(20ms)
-      expect field(send("console", "status"), "state") == "settling"
-      wait(1980ms)
-      moving = send("console", "attach 2")
-      expect moving.starts_with("refused 2 reason=still_moving ")
-      expect axes_in(moving, "pose").pitch.is_near(0.039, 0.005)
-    })
+    _ = send("sim", "detach 1")
+    (replies, _) = tasks.all(
+      () => stream(500, _ => Axes { surge: 2.0 }),
+      () => {
+        wait(2s)
+        expect axes_in(send("console", "status"), "pose").pitch.is_near(0.072, 0.005)
+        tune("console", 1, "motion=off")
+        wait(20ms)
+        expect field(send("console", "status"), "state") == "settling"
+        wait(1980ms)
+        moving = send("console", "attach 2")
+        expect moving.starts_with("refused 2 reason=still_moving ")
+        expect axes_in(moving, "pose").pitch.is_near(0.039, 0.005)
+      },
+    )
 
     expect verdicts(replies) == ["ok", "motion_off"]
   })
@@ -535,12 +533,16 @@ test "a tilted deck creeps home once the motion is off, and the bridge has to wa
 
 test "turning the motion back on during a steady pull doesn't bring its jolt back" {
   with_server(() => {
-    replies = stream_beside(Axes { heave: -4.0 }, 800, () => {
-      wait(3s)
-      tune("console", 1, "motion=off")
-      wait(2s)
-      tune("console", 2, "motion=on")
-    })
+    _ = send("sim", "detach 1")
+    (replies, _) = tasks.all(
+      () => stream(800, _ => Axes { heave: -4.0 }),
+      () => {
+        wait(3s)
+        tune("console", 1, "motion=off")
+        wait(2s)
+        tune("console", 2, "motion=on")
+      },
+    )
 
     expect verdicts(replies) == ["ok", "motion_off", "ok"]
     expect replies[300..].all(reply => axes_in(reply, "error").heave.is_near(-4.0, 0.17))
@@ -585,7 +587,7 @@ test "SIGTERM stops the server at once" {
 }
 
 // A buffet of 5 Hz, which begins at its peak.
-fn buffet(seconds: F64) -> F64 { (10.0 * pi * seconds).cos() }
+fn buffet(tick: Int) -> F64 { (tau * F64(tick) / 20.0).cos() }
 
 // The farthest that the deck is from center on each axis, in any of the replies.
 fn farthest(replies: [Text]) -> Axes {
@@ -598,7 +600,7 @@ test "a stream that stops in a buffet leaves the deck about where it was" {
   (peak, last) = (each(Axes { roll: 1.0 }, Axes { heave: 2.0 }), each(300..310))
   with_server(() => {
     _ = send("sim", "detach 1")
-    var replies = stream(last + 1, t => peak * buffet(t))
+    var replies = stream(last + 1, tick => peak * buffet(tick))
     while field(replies[replies.size - 1], "state") != "parked" {
       wait(50ms)
       replies.push(send("sim", "status"))
@@ -630,10 +632,10 @@ test "a lone cue and a slow stream are played" {
 }
 
 // The share of the buffet on one axis that the pilot felt, by the replies from `start` on.
-fn share_felt(replies: [Text], start: Int, axis: Axis, cue_at: fn(F64) -> Axes) -> F64 {
+fn share_felt(replies: [Text], start: Int, axis: Axis, cue_at: fn(Int) -> Axes) -> F64 {
   var asked = 0.0, felt = 0.0
   for at in start..replies.size {
-    (cue, wave) = (cue_at(F64(at) / 100.0), buffet(F64(at) / 100.0))
+    (cue, wave) = (cue_at(at), buffet(at))
     asked += cue.along(axis) * wave
     felt += (cue - axes_in(replies[at], "error")).along(axis) * wave
   }
@@ -641,8 +643,8 @@ fn share_felt(replies: [Text], start: Int, axis: Axis, cue_at: fn(F64) -> Axes) 
   felt / asked
 }
 
-fn rough_takeoff(yaw: F64, seconds: F64) -> Axes {
-  Axes { surge: 3.0 } + Axes { pitch: 0.5, yaw } * buffet(seconds)
+fn rough_takeoff(yaw: F64, tick: Int) -> Axes {
+  Axes { surge: 3.0 } + Axes { pitch: 0.5, yaw } * buffet(tick)
 }
 
 test "with lean set, a takeoff on a rough runway tilts unnoticed, and holds its heading" {
@@ -651,22 +653,22 @@ test "with lean set, a takeoff on a rough runway tilts unnoticed, and holds its 
   with_server(() => {
     _ = send("sim", "detach 1")
     tune("sim", 2, "lean={lean}")
-    replies = stream(1000, t => rough_takeoff(yaw, t))
+    replies = stream(1000, tick => rough_takeoff(yaw, tick))
     pitches = replies.map(reply => axes_in(reply, "pose").pitch.to_degrees())
     for at in 20..1000 { expect (pitches[at] - pitches[at - 20]).abs() <= 0.52 }
     expect farthest(replies).yaw.to_degrees() < 1.0
 
     if yaw == 0.0 {
       expect pitches[699..].all(pitch => pitch >= 14.0)
-      expect share_felt(replies, 900, :pitch, t => rough_takeoff(yaw, t)) >= 0.9
+      expect share_felt(replies, 900, :pitch, tick => rough_takeoff(yaw, tick)) >= 0.9
     }
   })
 }
 
-// Sends each cue at its time, in seconds from now, without waiting for replies. Returns the
-// statuses that a console got meanwhile.
+// For a stream that's out of step with the ticks, which can't wait for its replies as `stream`
+// does. Sends each cue at its time, in seconds from now, and returns the console's statuses
+// meanwhile.
 fn stream_at(times: [F64], cue_at: fn(Int) -> Axes) -> List<Text> {
-  udp_connect_to("console", 8090)
   (_, watched) = tasks.all(
     () => tasks.map_index(times.size, at => {
       _ = tasks.sleep(Duration.from_ms((times[at] * 1000.0).round().to_int_clamped(0, 60_000)))
@@ -686,7 +688,7 @@ test "at 60 or 120 cues a second, a rotor's vibration only makes the deck trembl
   with_server(() => {
     _ = send("sim", "detach 1")
     times = List.filled_by(10 * rate, at => start + F64(at) / F64(rate))
-    watched = stream_at(times, at => Axes { roll: (2.0 * pi * 19.8 * (times[at] - start)).cos() })
+    watched = stream_at(times, at => Axes { roll: (tau * 19.8 * (times[at] - start)).cos() })
     expect 0.0 < farthest(watched).roll.to_degrees() < 1.0
   })
 }
@@ -710,24 +712,9 @@ test "at any rate, a vibration only makes the deck tremble, even one that beats 
   peak = Axes { surge: 2.0, sway: 2.0, heave: 2.0, roll: 1.0, pitch: 1.0, yaw: 1.0 }
   with_server(() => {
     _ = send("sim", "detach 1")
-    moved = farthest(stream_at(times, at => peak * (2.0 * pi * hertz * F64(at) / rate).cos()))
+    moved = farthest(stream_at(times, at => peak * (tau * hertz * F64(at) / rate).cos()))
     expect 0.0 < moved.angular().max_abs_component().to_degrees() < 1.0
     expect moved.linear().max_abs_component() < 0.05
-  })
-}
-
-// Sends a cue at every tick, with a console's tune just before some of them. A refusal comes at
-// once, so it's followed by a wait for the tick.
-fn stream_with_tunes(ticks: Int, tunes: [(Int, Str)], cue_at: fn(F64) -> Axes) -> List<Text> {
-  udp_connect_to("console", 8090)
-  List.filled_by(ticks, at => {
-    for (before, settings) in tunes {
-      if before == at { tune("console", at + 1, settings) }
-    }
-
-    reply = send("sim", cue_request(at + 2, cue_at(F64(at) / 100.0)))
-    if reply.starts_with("refused ") { wait(7ms) }
-    reply
   })
 }
 
@@ -736,27 +723,35 @@ test "motion=on takes up a buffet where it is" {
   (peak, on) = (each(Axes { roll: 0.5 }, Axes { heave: 2.0 }), each(500..510))
   with_server(() => {
     _ = send("sim", "detach 1")
-    tunes = [(300, "motion=off"), (on, "motion=on")]
-    replies = stream_with_tunes(on + 700, tunes, t => peak * buffet(t))
+    replies = stream(on + 700, tick => {
+      if tick == 300 { tune("console", 1, "motion=off") }
+      if tick == on { tune("console", 2, "motion=on") }
+      peak * buffet(tick)
+    })
+
     expect verdicts(replies) == ["ok", "motion_off", "ok"]
     expect farthest(replies).roll.to_degrees() < 1.0 and farthest(replies).heave < 0.1
 
     axis: Axis = if peak.roll > 0.0 { :roll } else { :heave }
-    expect share_felt(replies, on + 100, axis, t => peak * buffet(t)) > 0.9
+    expect share_felt(replies, on + 100, axis, tick => peak * buffet(tick)) > 0.9
   })
 }
 
 test "a new fade takes up a buffet where it is" {
   with_server(() => {
     _ = send("sim", "detach 1")
-    tunes = [(0, "fade=0.25,0.25,0.25,0.1,1,1"), (505, "fade=0.25,0.25,0.25,1,1,1")]
-    replies = stream_with_tunes(1105, tunes, t => Axes { roll: 0.5 * (4.0 * pi * t).cos() })
+    tune("console", 1, "fade=0.25,0.25,0.25,0.1,1,1")
+    replies = stream(1105, tick => {
+      if tick == 505 { tune("console", 2, "fade=0.25,0.25,0.25,1,1,1") }
+      Axes { roll: 0.5 * (tau * F64(tick) / 50.0).cos() }
+    })
+
     expect farthest(replies).roll.to_degrees() < 1.0
   })
 }
 
-fn rough_pull(pull: F64, size: F64, seconds: F64) -> Axes {
-  Axes { heave: pull + size * buffet(seconds) }
+fn rough_pull(pull: F64, size: F64, tick: Int) -> Axes {
+  Axes { heave: pull + size * buffet(tick) }
 }
 
 test "a buffet in a gentle pull is given from near center" {
@@ -764,16 +759,16 @@ test "a buffet in a gentle pull is given from near center" {
   (pull, size) = each((-1.0, 1.0), (-1.0, 2.0), (-0.5, 1.0))
   with_server(() => {
     _ = send("sim", "detach 1")
-    replies = stream(1500, t => rough_pull(pull, size, t))
+    replies = stream(1500, tick => rough_pull(pull, size, tick))
     expect farthest(replies[1000..]).heave < 0.1
-    expect share_felt(replies, 1000, :heave, t => rough_pull(pull, size, t)) >= 0.8
+    expect share_felt(replies, 1000, :heave, tick => rough_pull(pull, size, tick)) >= 0.8
   })
 }
 
 test "a single bump has no rebound" {
   with_server(() => {
     _ = send("sim", "detach 1")
-    _ = hold(Axes {}, 10)
+    _ = stream(10, _ => Axes {})
     bump = stream(10, _ => Axes { heave: -5.0 })
     expect axes_in(bump[0], "error").heave.abs() <= 0.2
     expect stream(200, _ => Axes {}).all(reply => -axes_in(reply, "error").heave <= 0.17)
