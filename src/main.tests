@@ -1,9 +1,7 @@
-// These tests run the real main on a simulated network and clock.
-import math { tau }
-import random
+// These tests run the real main on a simulated network and clock. They're about requests and the
+// process itself, and those in scenes/ are about errors, tuning, the motion switch and buffets.
 import tasks
 import server/scenarios { checkpoint, send_sigterm, udp_connect_to, wait, write_bytes }
-import ./axes { Axes, Axis }
 import ./replies { axes_in, field, numbers, tick_of }
 import ./scenes/client { centered, cue_request, send, send_burst, stream, tune, verdicts, zeros }
 
@@ -15,6 +13,41 @@ pub fn with_server(scenario: fn()) {
     udp_connect_to("sim", 8090)
     udp_connect_to("console", 8090)
     scenario()
+  })
+}
+
+test "a request with a mistake is told so, and doesn't use up its number" {
+  with_server(() => {
+    expect send("sim", "cue 1 nan 0 0 0 0 0").starts_with("invalid an acceleration ")
+    expect send("sim", "detach 1").starts_with("ok 1 ")
+  })
+}
+
+test "a late or duplicate packet gets no reply, and status says where the numbers have got to" {
+  with_server(() => {
+    expect send("sim", "status").starts_with("ok 0 ")
+    _ = send("sim", "detach 7")
+    expect send("sim", "detach 7") == "" and send("sim", "cue 6 1 0 0 0 0 0") == ""
+    reply = send("sim", "status")
+    expect reply.starts_with("ok 7 ") and field(reply, "state") == "parked"
+  })
+}
+
+test "a datagram that isn't a request gets no reply" {
+  with_server(() => {
+    expect send("sim", send("sim", "status")) == ""
+    expect send("sim", send("sim", "cue")) == ""
+    expect send("sim", send("sim", "settings")) == ""
+    expect send("sim", [0, 1, 0xff]) == ""
+    expect send("sim", "status{" ".repeat(max_datagram_size)}") == ""
+    expect send("sim", "status").starts_with("ok ")
+  })
+}
+
+test "a datagram may have 1,024 bytes, and no more" {
+  with_server(() => {
+    expect send("sim", "status".pad_end(1025)) == ""
+    expect send("sim", "status".pad_end(1024)).starts_with("ok 0 ")
   })
 }
 
@@ -46,100 +79,6 @@ test "the platform starts at center, and tells a cue at the bridge that none of 
   })
 }
 
-test "silence settles the platform, and then the bridge can attach" {
-  with_server(() => {
-    _ = send("sim", "detach 1")
-    _ = send("sim", "cue 2 1 -1 2 0.1 0.2 0.3")
-    wait(1s)
-    reply = send("sim", "attach 3")
-    expect reply.starts_with("refused 3 reason=still_moving ")
-    expect field(reply, "state") == "settling"
-
-    wait(20s)
-    attached = send("sim", "attach 4")
-    expect field(attached, "state") == "boarding" and field(attached, "legs") == centered
-  })
-}
-
-test "a late or duplicate packet gets no reply, and status says where the numbers have got to" {
-  with_server(() => {
-    expect send("sim", "status").starts_with("ok 0 ")
-    _ = send("sim", "detach 7")
-    expect send("sim", "detach 7") == "" and send("sim", "cue 6 1 0 0 0 0 0") == ""
-    reply = send("sim", "status")
-    expect reply.starts_with("ok 7 ") and field(reply, "state") == "parked"
-  })
-}
-
-test "a request with a mistake is told so, and doesn't use up its number" {
-  with_server(() => {
-    expect send("sim", "cue 1 nan 0 0 0 0 0").starts_with("invalid an acceleration ")
-    expect send("sim", "detach 1").starts_with("ok 1 ")
-  })
-}
-
-test "of two streams and an operator who all act at once, just one has its way" {
-  with_server(() => {
-    _ = send("sim", "detach 1")
-    requests = ["cue 1 1 0 0 0 0 0", "cue 1 -1 0 0 0 0 0", "attach 1"]
-    for i in 0..3 { udp_connect_to("client-{i}", 8090) }
-    replies = simulate(only: [], () => tasks.map_index(3, i => send("client-{i}", requests[i])))
-    expect replies.count(reply => reply.starts_with("ok 1 ")) == 1
-    expect replies.count(reply => reply.starts_with("refused 1 ")) == 2
-  })
-}
-
-test "a datagram that isn't a request gets no reply" {
-  with_server(() => {
-    expect send("sim", send("sim", "status")) == ""
-    expect send("sim", send("sim", "cue")) == ""
-    expect send("sim", send("sim", "settings")) == ""
-    expect send("sim", [0, 1, 0xff]) == ""
-    expect send("sim", "status{" ".repeat(max_datagram_size)}") == ""
-    expect send("sim", "status").starts_with("ok ")
-  })
-}
-
-test "a datagram may have 1,024 bytes, and no more" {
-  with_server(() => {
-    expect send("sim", "status".pad_end(1025)) == ""
-    expect send("sim", "status".pad_end(1024)).starts_with("ok 0 ")
-  })
-}
-
-test "SIGTERM stops the server at once" {
-  with_server(() => {
-    since = checkpoint()
-    send_sigterm()
-    expect since.exit_codes() == [0] and checkpoint().at - since.at < 1000
-  })
-}
-
-// A buffet of 5 Hz, which begins at its peak.
-fn buffet(tick: Int) -> F64 { (tau * F64(tick) / 20.0).cos() }
-
-// The farthest that the deck is from center on each axis, in any of the replies.
-fn farthest(replies: [Text]) -> Axes {
-  poses = replies.map(reply => axes_in(reply, "pose"))
-  Axes.from(axis => poses.map(pose => pose.along(axis).abs()).max() else panic("no replies"))
-}
-
-test "a stream that stops in a buffet leaves the deck about where it was" {
-  set_time_limit(120s)
-  (peak, last) = (each(Axes { roll: 1.0 }, Axes { heave: 2.0 }), each(300..310))
-  with_server(() => {
-    _ = send("sim", "detach 1")
-    var replies = stream(last + 1, tick => peak * buffet(tick))
-    while field(replies[replies.size - 1], "state") != "parked" {
-      wait(50ms)
-      replies.push(send("sim", "status"))
-      expect replies.size < 1000
-    }
-
-    expect farthest(replies).roll.to_degrees() < 1.0 and farthest(replies).heave < 0.1
-  })
-}
-
 test "a lone cue and a slow stream are played" {
   with_server(() => {
     _ = send("sim", "detach 1")
@@ -160,146 +99,36 @@ test "a lone cue and a slow stream are played" {
   })
 }
 
-// The share of the buffet on one axis that the pilot felt, by the replies from `start` on.
-fn share_felt(replies: [Text], start: Int, axis: Axis, cue_at: fn(Int) -> Axes) -> F64 {
-  var asked = 0.0, felt = 0.0
-  for at in start..replies.size {
-    (cue, wave) = (cue_at(at), buffet(at))
-    asked += cue.along(axis) * wave
-    felt += (cue - axes_in(replies[at], "error")).along(axis) * wave
-  }
-
-  felt / asked
-}
-
-fn rough_takeoff(yaw: F64, tick: Int) -> Axes {
-  Axes { surge: 3.0 } + Axes { pitch: 0.5, yaw } * buffet(tick)
-}
-
-test "with lean set, a takeoff on a rough runway tilts unnoticed, and holds its heading" {
-  set_time_limit(120s)
-  (lean, yaw) = (each(1, 5), each(0.0, 1.0))
+test "silence settles the platform, and then the bridge can attach" {
   with_server(() => {
     _ = send("sim", "detach 1")
-    tune("sim", 2, "lean={lean}")
-    replies = stream(1000, tick => rough_takeoff(yaw, tick))
-    pitches = replies.map(reply => axes_in(reply, "pose").pitch.to_degrees())
-    for at in 20..1000 { expect (pitches[at] - pitches[at - 20]).abs() <= 0.52 }
-    expect farthest(replies).yaw.to_degrees() < 1.0
+    _ = send("sim", "cue 2 1 -1 2 0.1 0.2 0.3")
+    wait(1s)
+    reply = send("sim", "attach 3")
+    expect reply.starts_with("refused 3 reason=still_moving ")
+    expect field(reply, "state") == "settling"
 
-    if yaw == 0.0 {
-      expect pitches[699..].all(pitch => pitch >= 14.0)
-      expect share_felt(replies, 900, :pitch, tick => rough_takeoff(yaw, tick)) >= 0.9
-    }
+    wait(20s)
+    attached = send("sim", "attach 4")
+    expect field(attached, "state") == "boarding" and field(attached, "legs") == centered
   })
 }
 
-// For a stream that's out of step with the ticks, which can't wait for its replies as `stream`
-// does. Sends each cue at its time, in seconds from now, and returns the console's statuses
-// meanwhile.
-fn stream_at(times: [F64], cue_at: fn(Int) -> Axes) -> List<Text> {
-  (_, watched) = tasks.all(
-    () => tasks.map_index(times.size, at => {
-      _ = tasks.sleep(Duration.from_ms((times[at] * 1000.0).round().to_int_clamped(0, 60_000)))
-      send("sim", cue_request(at + 2, cue_at(at)))
-    }),
-    () => List.filled_by((times[times.size - 1] * 20.0).to_int_clamped(0, 1200), _ => {
-      wait(47ms)
-      send("console", "status")
-    }),
-  )
-  watched
-}
-
-test "at 60 or 120 cues a second, a rotor's vibration only makes the deck tremble" {
-  set_time_limit(120s)
-  (rate, start) = (each(60, 120), F64(each(0..10)) / 1000.0)
+test "of two streams and an operator who all act at once, just one has its way" {
   with_server(() => {
     _ = send("sim", "detach 1")
-    times = List.filled_by(10 * rate, at => start + F64(at) / F64(rate))
-    watched = stream_at(times, at => Axes { roll: (tau * 19.8 * (times[at] - start)).cos() })
-    expect 0.0 < farthest(watched).roll.to_degrees() < 1.0
+    requests = ["cue 1 1 0 0 0 0 0", "cue 1 -1 0 0 0 0 0", "attach 1"]
+    for i in 0..3 { udp_connect_to("client-{i}", 8090) }
+    replies = simulate(only: [], () => tasks.map_index(3, i => send("client-{i}", requests[i])))
+    expect replies.count(reply => reply.starts_with("ok 1 ")) == 1
+    expect replies.count(reply => reply.starts_with("refused 1 ")) == 2
   })
 }
 
-test "at any rate, a vibration only makes the deck tremble, even one that beats with the ticks" (
-  seed: Int,
-) {
-  set_time_limit(120s)
-  var rng = random.new(seed), rate = 0.0, hertz = 0.0
-
-  // Cues fall on the ticks in a pattern that repeats. The worst vibration is just off its rhythm.
-  while not (5.0 <= hertz <= 0.4 * rate) {
-    rate = 50.0 + 200.0 * rng.float().powi(2)
-    hertz = (rate * F64(1 + rng.below(2)) - 100.0 * F64(1 + rng.below(3))).abs()
-    hertz += 0.4 * (rng.float() - 0.5)
-  }
-
-  // Each cue is up to half a millisecond out, and as much again by the simulated clock's rounding.
-  (start, count) = (0.01 * rng.float(), (4.0 * rate).to_int_clamped(0, 1000))
-  times = List.filled_by(count, at => start + F64(at) / rate + 0.001 * rng.float())
-  peak = Axes { surge: 2.0, sway: 2.0, heave: 2.0, roll: 1.0, pitch: 1.0, yaw: 1.0 }
+test "SIGTERM stops the server at once" {
   with_server(() => {
-    _ = send("sim", "detach 1")
-    moved = farthest(stream_at(times, at => peak * (tau * hertz * F64(at) / rate).cos()))
-    expect 0.0 < moved.angular().max_abs_component().to_degrees() < 1.0
-    expect moved.linear().max_abs_component() < 0.05
-  })
-}
-
-test "motion=on takes up a buffet where it is" {
-  set_time_limit(120s)
-  (peak, on) = (each(Axes { roll: 0.5 }, Axes { heave: 2.0 }), each(500..510))
-  with_server(() => {
-    _ = send("sim", "detach 1")
-    replies = stream(on + 700, tick => {
-      if tick == 300 { tune("console", 1, "motion=off") }
-      if tick == on { tune("console", 2, "motion=on") }
-      peak * buffet(tick)
-    })
-
-    expect verdicts(replies) == ["ok", "motion_off", "ok"]
-    expect farthest(replies).roll.to_degrees() < 1.0 and farthest(replies).heave < 0.1
-
-    axis: Axis = if peak.roll > 0.0 { :roll } else { :heave }
-    expect share_felt(replies, on + 100, axis, tick => peak * buffet(tick)) > 0.9
-  })
-}
-
-test "a new fade takes up a buffet where it is" {
-  with_server(() => {
-    _ = send("sim", "detach 1")
-    tune("console", 1, "fade=0.25,0.25,0.25,0.1,1,1")
-    replies = stream(1105, tick => {
-      if tick == 505 { tune("console", 2, "fade=0.25,0.25,0.25,1,1,1") }
-      Axes { roll: 0.5 * (tau * F64(tick) / 50.0).cos() }
-    })
-
-    expect farthest(replies).roll.to_degrees() < 1.0
-  })
-}
-
-fn rough_pull(pull: F64, size: F64, tick: Int) -> Axes {
-  Axes { heave: pull + size * buffet(tick) }
-}
-
-test "a buffet in a gentle pull is given from near center" {
-  set_time_limit(120s)
-  (pull, size) = each((-1.0, 1.0), (-1.0, 2.0), (-0.5, 1.0))
-  with_server(() => {
-    _ = send("sim", "detach 1")
-    replies = stream(1500, tick => rough_pull(pull, size, tick))
-    expect farthest(replies[1000..]).heave < 0.1
-    expect share_felt(replies, 1000, :heave, tick => rough_pull(pull, size, tick)) >= 0.8
-  })
-}
-
-test "a single bump has no rebound" {
-  with_server(() => {
-    _ = send("sim", "detach 1")
-    _ = stream(10, _ => Axes {})
-    bump = stream(10, _ => Axes { heave: -5.0 })
-    expect axes_in(bump[0], "error").heave.abs() <= 0.2
-    expect stream(200, _ => Axes {}).all(reply => -axes_in(reply, "error").heave <= 0.17)
+    since = checkpoint()
+    send_sigterm()
+    expect since.exit_codes() == [0] and checkpoint().at - since.at < 1000
   })
 }
