@@ -1,9 +1,9 @@
 // These tests run the real main on a simulated network and clock. They're about requests and the
 // process itself, and those in scenes/ are about errors, tuning, the motion switch and buffets.
 import tasks
-import server/scenarios { checkpoint, send_sigterm, udp_connect_to, wait, write_bytes }
+import server/scenarios { checkpoint, run_command, send_sigterm, udp_connect_to, wait }
 import ./replies { axes_in, field, numbers, tick_of }
-import ./scenes/client { centered, cue_request, send, send_burst, stream, tune, verdicts, zeros }
+import ./scenes/client { centered, send, zeros }
 
 with scenarios
 
@@ -20,6 +20,19 @@ test "a request with a mistake is told so, and doesn't use up its number" {
   with_server(() => {
     expect send("sim", "cue 1 nan 0 0 0 0 0").starts_with("invalid an acceleration ")
     expect send("sim", "detach 1").starts_with("ok 1 ")
+  })
+}
+
+test "of several mistakes, the advice is about the first value at fault" {
+  with_server(() => {
+    bad_tilt = "invalid give tilt once, as a number from 0 to 15\n"
+    expect send("sim", "tune 1 lean=16 tilt=16")
+      == "invalid give lean once, as a number from 0 to 15 or off\n"
+    expect send("sim", "tune 1 tilt=16 lean=16") == bad_tilt
+    expect send("sim", "tune 0 tilt=16") == bad_tilt
+    expect send("sim", "cue 0 nan 0 0 0 0 0")
+      == "invalid an acceleration has to be a number from -10000 to 10000\n"
+    expect send("sim", "status").starts_with("ok 0 ")
   })
 }
 
@@ -122,6 +135,15 @@ test "of two streams and an operator who all act at once, just one has its way" 
     replies = simulate(only: [], () => tasks.map_index(3, i => send("client-{i}", requests[i])))
     expect replies.count(reply => reply.starts_with("ok 1 ")) == 1
     expect replies.count(reply => reply.starts_with("refused 1 ")) == 2
+  })
+}
+
+test "a bad option exits with 2, and an address that's in use with 1" {
+  with_server(() => {
+    expect run_command("").exit_code == 2
+    expect run_command("--listen nonsense").exit_code == 2
+    expect run_command("--listen 127.0.0.1:8090").exit_code == 1
+    expect send("sim", "status").starts_with("ok 0 ")
   })
 }
 

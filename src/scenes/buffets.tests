@@ -5,7 +5,7 @@ import tasks
 import server/scenarios { wait }
 import ../axes { Axes, Axis }
 import ../main { with_server }
-import ../replies { axes_in, field }
+import ../replies { axes_in, field, numbers, tick_of }
 import ./client { cue_request, send, stream, tune, verdicts }
 
 with scenarios
@@ -38,6 +38,33 @@ test "a single bump has no rebound" {
     bump = stream(10, _ => Axes { heave: -5.0 })
     expect axes_in(bump[0], "error").heave.abs() <= 0.2
     expect stream(200, _ => Axes {}).all(reply => -axes_in(reply, "error").heave <= 0.17)
+  })
+}
+
+// Streams a bump and then zeros, and returns the most that's felt the other way during the zeros.
+fn rebound_of_bump(calm_ticks: Int) -> F64 {
+  replies = stream(10 + calm_ticks, tick => Axes { heave: if tick < 10 { -2.0 } else { 0.0 } })
+  replies[10..].map(reply => -axes_in(reply, "error").heave).max() else panic("no replies")
+}
+
+test "a second bump has a rebound only if it comes within half a second of the first" {
+  calm_ticks = each(20, 60)
+  with_server(() => {
+    _ = send("sim", "detach 1")
+    expect rebound_of_bump(calm_ticks) <= 0.17
+    rebound = rebound_of_bump(200)
+    expect if calm_ticks == 20 { rebound.is_near(0.96, 0.02) } else { rebound <= 0.17 }
+  })
+}
+
+test "an overdue cue counts for none of the tick in which the next one comes" {
+  with_server(() => {
+    _ = send("sim", "detach 1")
+    bump = stream(11, tick => Axes { heave: if tick == 10 { -5.0 } else { 0.0 } })[10]
+    wait(102ms)  // With a round trip, that's halfway through the eleventh tick.
+    late = send("sim", "cue 13 0 0 0 0 0 0")
+    expect tick_of(late) == tick_of(bump) + 11 and field(late, "state") == "cueing"
+    expect field(late, "error") == "0.000000,0.000000,-0.095000,0.000000,0.000000,0.000000"
   })
 }
 
@@ -75,6 +102,23 @@ test "with lean set, a takeoff on a rough runway tilts unnoticed, and holds its 
       expect pitches[699..].all(pitch => pitch >= 14.0)
       expect share_felt(replies, 900, :pitch, tick => rough_takeoff(yaw, tick)) >= 0.9
     }
+  })
+}
+
+test "a takeoff in a buffet of half strength tilts as fast as README.md says" {
+  set_time_limit(120s)
+  with_server(() => {
+    _ = send("sim", "detach 1")
+    replies = stream(1500, tick => {
+      push = Axes { surge: 2.5 * min(1.0, F64(tick) / 300.0) }
+      push + Axes { surge: 1.0, heave: 1.0, pitch: -0.5 } * buffet(tick)
+    })
+
+    pitches = replies.map(reply => axes_in(reply, "pose").pitch.to_degrees())
+    rates = List.filled_by(1400, at => (pitches[at + 100] - pitches[at]).abs())
+    expect (rates.max() else panic("no replies")).is_near(3.39, 0.05)
+    expect pitches[1499].is_near(14.8, 0.1)
+    expect replies.all(reply => numbers(reply, "legs").all(length => 2.45 <= length <= 3.15))
   })
 }
 

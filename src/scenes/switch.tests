@@ -3,7 +3,7 @@ import tasks
 import server/scenarios { wait }
 import ../axes { Axes }
 import ../main { with_server }
-import ../replies { axes_in, field }
+import ../replies { axes_in, field, numbers, tick_of }
 import ./client { centered, send, stream, tune, verdicts, zeros }
 
 with scenarios
@@ -62,6 +62,23 @@ test "a console brings the deck home and attaches the bridge, while the simulato
   })
 }
 
+test "a console that has used its port before has to count on from its status to stop a flight" {
+  with_server(() => {
+    _ = send("sim", "detach 1")
+    tune("console", 7, "tilt=4")
+    _ = stream(100, _ => Axes { surge: 2.0 })
+    expect send("console", "tune 1 motion=off") == ""
+    expect verdicts(stream(1, _ => Axes { surge: 2.0 })) == ["ok"]
+
+    expect send("console", "status").starts_with("ok 7 ")
+    tune("console", 8, "motion=off")
+    expect verdicts(stream(1, _ => Axes { surge: 2.0 })) == ["motion_off"]
+    wait(20s)
+    expect field(send("console", "status"), "state") == "parked"
+    expect field(send("console", "attach 9"), "state") == "boarding"
+  })
+}
+
 test "a tilted deck creeps home once the motion is off, and the bridge has to wait for it" {
   with_server(() => {
     _ = send("sim", "detach 1")
@@ -99,5 +116,36 @@ test "turning the motion back on during a steady pull doesn't bring its jolt bac
 
     expect verdicts(replies) == ["ok", "motion_off", "ok"]
     expect replies[300..].all(reply => axes_in(reply, "error").heave.is_near(-4.0, 0.17))
+  })
+}
+
+test "anyone's cue that's refused just before motion=on takes the first jolt from a new stream" {
+  pause = each(0ms, 90ms)
+  with_server(() => {
+    _ = send("sim", "detach 1")
+    tune("console", 1, "motion=off")
+    expect send("console", "cue 2 0 0 0 0 0 0").starts_with("refused 2 reason=motion_off ")
+    tune("console", 3, "motion=on")
+    wait(pause)
+
+    first = send("sim", "cue 2 0 0 -2 0 0 0")
+    expect first.starts_with("ok 2 ") and field(first, "pose") == zeros
+    expect field(first, "error") == "0.000000,0.000000,-2.000000,0.000000,0.000000,0.000000"
+  })
+}
+
+test "turning the motion off and on within one tick leaves the running cue as it was" {
+  is_switched = each(true, false)
+  with_server(() => {
+    _ = send("sim", "detach 1")
+    start = tick_of(send("sim", "cue 2 0 0 -1 0 0 0"))
+    if is_switched {
+      tune("console", 1, "motion=off")
+      expect tick_of(send("console", "tune 2 motion=on")) == start
+    }
+
+    var later = send("console", "status")
+    while tick_of(later) < start + 10 { later = send("console", "status") }
+    expect field(later, "state") == "cueing" and numbers(later, "pose")[2] == -0.005272
   })
 }
