@@ -1,7 +1,7 @@
 // These fly the whole of `motion`, and judge `lean` by the deck's poses.
 import random
 import ./helpers { only, second }
-import ./motion { Motion, at_rest, hold }
+import ./motion { Motion, at_rest, hold, play, preview }
 import ./settings { Degrees, Settings }
 
 fn leaning(degrees: Degrees) -> Settings { Settings { lean: :within(degrees) } }
@@ -43,7 +43,7 @@ fn expect_turns_stay_within_lean(seed: Int) {
   fade = 0.05 + 4.9 * rng.float()
   settings = Settings { ..leaning(degrees), fade: Axes.from(_ => fade) }
   for turn in random_turns(edit rng) {
-    _ = motion.step(push + turn, settings)
+    _ = play(edit motion, push + turn, settings)
 
     // That's less than half of the microradian that a reply shows.
     for axis in [Axis.roll, :pitch] { expect motion.gap(axis, tilt_for(push)) < degrees + 2e-5 }
@@ -59,7 +59,8 @@ test "a turn is given whole at first, fades out without a step, and gets most of
   (axis, size) = (each(Axis.roll, :pitch), each(0.4, -0.4))
   turn = only(axis, size)
   var motion = at_rest
-  given = List.filled_by(2 * second, _ => motion.step(turn, leaning(2.0)).felt.along(axis) / size)
+  given =
+    List.filled_by(2 * second, _ => play(edit motion, turn, leaning(2.0)).felt.along(axis) / size)
   expect given[0].is_near(1.0, 1e-9) and given[second].abs() < 0.2
   expect every tick in 1..given.size { (given[tick] - given[tick - 1]).abs() < 0.2 }
   expect motion.gap(axis, Axes {}) > 1.8
@@ -68,7 +69,7 @@ test "a turn is given whole at first, fades out without a step, and gets most of
 test "lean takes one share of roll, pitch and yaw, and none of the rest or of the scale" {
   request = Axes { surge: 1.0, sway: -2.0, heave: 0.5, roll: 30.0, pitch: -60.0, yaw: 20.0 }
   var motion = at_rest
-  delivery = motion.step(request, leaning(2.0))
+  delivery = play(edit motion, request, leaning(2.0))
   share = delivery.felt.pitch / request.pitch
   expect 0.0 < share < 0.1 and delivery.scale == 1.0
   expect delivery.felt.is_near(Axes.of(request.linear(), request.angular() * share), 1e-3)
@@ -77,8 +78,8 @@ test "lean takes one share of roll, pitch and yaw, and none of the rest or of th
 test "softening keeps the direction of what lean leaves of a jolt" {
   request = Axes { surge: 30.0, sway: -12.0, heave: 20.0, roll: 3.0, pitch: -6.0, yaw: 9.0 }
   turn = Axes { roll: 3.0, pitch: -6.0, yaw: 9.0 }
-  left = Axes.of(request.linear(), at_rest.after_step(turn, leaning(2.0)).1.felt.angular())
-  delivery = at_rest.after_step(request, leaning(2.0)).1
+  left = Axes.of(request.linear(), preview(at_rest, turn, leaning(2.0)).felt.angular())
+  delivery = preview(at_rest, request, leaning(2.0))
   expect delivery.scale < 0.9 and delivery.felt.is_near(left * delivery.scale, 1e-3)
 }
 
@@ -87,14 +88,14 @@ test "a deck that a new lean leaves too far off creeps back, through a turn that
   turn = only(axis, size)
   var motion = at_rest
   _ = hold(edit motion, turn, second, Settings {})
-  while motion.velocity.along(axis) * size > 0.0 { _ = motion.step(Axes {}) }
+  while motion.velocity.along(axis) * size > 0.0 { _ = play(edit motion, Axes {}) }
   expect motion.gap(axis, Axes {}) > 15.0
 
   var ticks = 0
   while motion.gap(axis, Axes {}) > 2.0 {
     gap = motion.gap(axis, Axes {})
     ticks += 1
-    _ = motion.step(turn * F64(ticks), leaning(2.0))
+    _ = play(edit motion, turn * F64(ticks), leaning(2.0))
     expect 0.0 < gap - motion.gap(axis, Axes {}) < 0.025 and ticks < 8 * second
   }
 }
@@ -108,7 +109,7 @@ test "no turn widens the gap to a tilt that has changed" (seed: Int) {
 
   for turn in random_turns(edit rng) {
     before = copy motion
-    _ = motion.step(push + turn, leaning(degrees))
+    _ = play(edit motion, push + turn, leaning(degrees))
     for axis in [Axis.roll, :pitch] {
       widest = max(before.gap(axis, tilt_for(push)), degrees)
       expect motion.gap(axis, tilt_for(push)) < widest + 2e-5
@@ -123,7 +124,7 @@ test "while a tilt is building, a turn toward it is given, and so is a yaw" {
   _ = hold(edit motion, push, second, leaning(2.0))
   var free = copy motion
   for _ in 0..30 {
-    expect motion.step(push + turn, leaning(2.0)) == free.step(push + turn)
+    expect play(edit motion, push + turn, leaning(2.0)) == play(edit free, push + turn)
   }
 }
 
@@ -131,7 +132,7 @@ test "with no lean at all, a deck that has crept level still gives a yaw" {
   var motion = at_rest
   _ = hold(edit motion, Axes { surge: 1.0, sway: 1.0 }, each(0, second), leaning(0.0))
   _ = hold(edit motion, Axes {}, 12 * second, leaning(0.0))
-  expect motion.step(Axes { yaw: 0.4 }, leaning(0.0)).error().is_near(Axes {}, 1e-3)
+  expect play(edit motion, Axes { yaw: 0.4 }, leaning(0.0)).error().is_near(Axes {}, 1e-3)
 }
 
 test "a turn that has hurried a tilt may be taken back, but not so far as to stall the tilt" {

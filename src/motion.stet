@@ -54,12 +54,7 @@ pub spec fn is_gentle(before: Axes, after: Axes) -> Bool {
 }
 
 // With no request, the deck only creeps toward center.
-pub fn Motion.step(
-  edit self,
-  request: Axes?,
-  settings: Settings = Settings {},
-  timing: Timing = Timing {},
-) -> Delivery {
+pub fn Motion.step(edit self, request: Axes?, settings: Settings, timing: Timing) -> Delivery {
   claim is_within_one_tick(old @rig.legs, @rig.legs)
 
   // The velocity is the one that the deck really moved at.
@@ -119,8 +114,8 @@ pub spec fn Motion.has_no_jolt_for(self, request: Axes) -> Bool {
 pub fn Motion.after_step(
   self,
   request: Axes?,
-  settings: Settings = Settings {},
-  timing: Timing = Timing {},
+  settings: Settings,
+  timing: Timing,
 ) -> (Motion, Delivery) {
   var next = self
   delivery = next.step(request, settings, timing)
@@ -129,12 +124,7 @@ pub fn Motion.after_step(
 
 // Returns the velocity for the next tick, the share of the jolt that the legs have room for, and
 // the share of its turn that `lean` leaves.
-fn Motion.plan(
-  self,
-  request: Axes?,
-  settings: Settings,
-  timing: Timing = Timing {},
-) -> (Axes, F64, Share) {
+fn Motion.plan(self, request: Axes?, settings: Settings, timing: Timing) -> (Axes, F64, Share) {
   claim 0.0 <= result.1 <= 1.0
 
   // No setting has a say in how the deck settles.

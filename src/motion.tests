@@ -2,8 +2,20 @@ import random
 import ./axes { Axis }
 import ./helpers { only, random_between, second }
 import ./instruments
+import ./pace { whole_tick }
 
-// Steps for that many ticks, which may be none, and returns what came of the last.
+// Takes one step, for a cue that counts for its whole tick.
+pub fn play(edit motion: Motion, request: Axes?, settings: Settings = Settings {}) -> Delivery {
+  motion.step(request, settings, whole_tick)
+}
+
+// Returns what would come of `play`.
+pub fn preview(motion: Motion, request: Axes?, settings: Settings = Settings {}) -> Delivery {
+  (_, delivery) = motion.after_step(request, settings, whole_tick)
+  delivery
+}
+
+// Plays for that many ticks, which may be none, and returns what came of the last.
 pub fn hold(
   edit motion: Motion,
   request: Axes?,
@@ -11,7 +23,7 @@ pub fn hold(
   settings: Settings = Settings {},
 ) -> Delivery {
   var last = Delivery {}
-  for _ in 0..ticks { last = motion.step(request, settings) }
+  for _ in 0..ticks { last = play(edit motion, request, settings) }
   last
 }
 
@@ -51,7 +63,7 @@ test "a deck is at rest only if it's both at center and stopped" {
 test "a request that isn't a number stops the deck, which can still creep home" {
   var motion = at_rest
   _ = hold(edit motion, Axes { heave: 1.0 }, 10)
-  expect motion.step(Axes { surge: F64.nan() }).scale == 0.0
+  expect play(edit motion, Axes { surge: F64.nan() }).scale == 0.0
   motion.expect_unnoticed_return()
 }
 
@@ -59,12 +71,12 @@ test "a brief jolt is given by moving, with hardly any tilt" {
   axis = each(Axis.surge, :sway, :heave)
   request = only(axis, each(1.0, -1.0))
   var motion = at_rest
-  expect motion.step(request) == Delivery { request, felt: request }
+  expect play(edit motion, request) == Delivery { request, felt: request }
 
   expect hold(edit motion, request, 9).error().is_near(Axes {}, 0.45)
   expect motion.rig.pose.along(axis) * request.along(axis) > 0.004
   for _ in 0..2 * second {
-    _ = motion.step(Axes {})
+    _ = play(edit motion, Axes {})
     expect max(motion.rig.pose.roll.abs(), motion.rig.pose.pitch.abs()).to_degrees() < 0.1
   }
 }
@@ -72,7 +84,7 @@ test "a brief jolt is given by moving, with hardly any tilt" {
 test "the start of a turn is given by turning" {
   axis = each(Axis.roll, :pitch, :yaw)
   var motion = at_rest
-  expect motion.step(only(axis, 0.4)).error().is_near(Axes {}, 1e-9)
+  expect play(edit motion, only(axis, 0.4)).error().is_near(Axes {}, 1e-9)
   expect hold(edit motion, only(axis, 0.4), 20).error().is_near(Axes {}, 0.2)
   expect motion.velocity.along(axis).to_degrees() > 3.0
 }
@@ -91,7 +103,7 @@ test "the pilot doesn't notice the tilt begin, even when the push reverses" {
   push = each(Axes { surge: 9.0 }, Axes { sway: 0.5 }, Axes { surge: -2.0, sway: 2.0 })
   for tick in 0..12 * second {
     before = motion.rig.pose
-    _ = motion.step(if tick < 4 * second { push } else { -push })
+    _ = play(edit motion, if tick < 4 * second { push } else { -push })
     rate = (motion.rig.pose - before) / tick_seconds
     expect max(rate.roll.abs(), rate.pitch.abs()).to_degrees() < 2.5 and rate.yaw == 0.0
   }
@@ -100,9 +112,9 @@ test "the pilot doesn't notice the tilt begin, even when the push reverses" {
 test "a diagonal push tilts the deck no faster than a straight one, and the way that it points" {
   push = Axes { surge: 2.0, sway: 0.7 }
   var motion = at_rest
-  _ = motion.step(push)  // The first tick is all jolt.
+  _ = play(edit motion, push)  // The first tick is all jolt.
   for _ in 0..8 * second {
-    _ = motion.step(push)
+    _ = play(edit motion, push)
     expect motion.velocity.roll.hypot(motion.velocity.pitch).to_degrees() < 2.5
     lean = sensation.at_rest(motion.rig.pose)
     expect (lean.sway.atan2(lean.surge) - push.sway.atan2(push.surge)).abs().to_degrees() < 1.0
@@ -116,7 +128,7 @@ test "no run of pushes turns the deck fast enough to notice" (pushes: Pushes) {
   for (surge, sway, heave, ticks) in pushes {
     for _ in 0..ticks {
       before = motion.velocity
-      _ = motion.step(Axes { surge: F64(surge), sway: F64(sway), heave: F64(heave) } / 8.0)
+      _ = play(edit motion, Axes { surge: F64(surge), sway: F64(sway), heave: F64(heave) } / 8.0)
       expect motion.turn_rate() < 2.5
       for axis in [Axis.roll, :pitch, :yaw] {
         expect motion.velocity.along(axis).abs().to_degrees() < 2.5
@@ -131,7 +143,7 @@ test "a tilt points along its push all the way" {
   push = Axes { surge: bearing.cos(), sway: bearing.sin() } * size
   var motion = at_rest
   for _ in 0..8 * second {
-    _ = motion.step(push)
+    _ = play(edit motion, push)
     (lean, asked) = (sensation.at_rest(motion.rig.pose).linear().xy(), push.linear().xy())
     expect lean.dot(asked) >= lean.length() * asked.length() * F64(1).to_radians().cos()
   }
@@ -141,7 +153,7 @@ test "a push that comes back after a silence is a jolt again" {
   var motion = at_rest
   _ = hold(edit motion, Axes { heave: -1.0 }, 5 * second)
   _ = hold(edit motion, none, 3 * second)
-  expect motion.step(Axes { heave: -1.0 }).error().is_near(Axes {}, 0.11)
+  expect play(edit motion, Axes { heave: -1.0 }).error().is_near(Axes {}, 0.11)
 }
 
 test "a sustained heave can't be given, and the error says so" {
@@ -155,7 +167,7 @@ test "a buffet is felt on top of a sustained heave" {
   var motion = at_rest
   _ = hold(edit motion, Axes { heave: -1.0 }, 20 * second)
   buffet = each(0.5, -0.5)
-  expect motion.step(Axes { heave: buffet - 1.0 }).error().is_near(Axes { heave: -1.0 }, 1e-4)
+  expect play(edit motion, Axes { heave: buffet - 1.0 }).error().is_near(Axes { heave: -1.0 }, 1e-4)
 }
 
 test "the pilot doesn't notice the return after a jolt" {
@@ -177,21 +189,26 @@ test "braking after a jolt along all three axes is too gentle to notice" {
   var motion = at_rest
   _ = hold(edit motion, Axes { surge: 1.0, sway: 1.0, heave: 1.0 }, 10)
   before = motion.velocity
-  _ = motion.step(none)
+  _ = play(edit motion, none)
   expect (motion.velocity - before).linear().length() / tick_seconds < 0.17
 }
 
 test "a bump isn't followed by one the other way" {
   var motion = at_rest
   _ = hold(edit motion, only(each(Axis.surge, :sway, :heave), 1.5), 10)
-  for _ in 0..20 * second { expect motion.step(Axes {}).error().is_near(Axes {}, 0.11) }
+  for _ in 0..20 * second {
+    expect play(edit motion, Axes {}).error().is_near(Axes {}, 0.11)
+  }
+
   expect motion.rig.legs == rig.centered_legs
 }
 
 // Whether the pilot feels no more than creeping, through two seconds of zeros.
 fn Motion.has_no_rebound(self) -> Bool {
   var motion = self
-  List.filled_by(2 * second, _ => motion.step(Axes {}).felt.heave).all(felt => felt.abs() < 0.17)
+  List
+    .filled_by(2 * second, _ => play(edit motion, Axes {}).felt.heave)
+    .all(felt => felt.abs() < 0.17)
 }
 
 test "a bump has no rebound if it goes up and down, or follows another after half a second" {
@@ -212,10 +229,10 @@ test "a bump has no rebound after a faint shake, or well after a buffet in a pul
   (pull, size, calm_ticks) = each((0.0, 0.02, 0), (-1.0, 1.0, 60))
   var motion = at_rest
   for tick in 0..10 * second {
-    _ = motion.step(Axes { heave: pull + size * F64(tick).cos() })
+    _ = play(edit motion, Axes { heave: pull + size * F64(tick).cos() })
   }
 
-  for _ in 0..calm_ticks { _ = motion.step(Axes {}) }
+  for _ in 0..calm_ticks { _ = play(edit motion, Axes {}) }
   _ = hold(edit motion, Axes { heave: -3.0 }, 10)
   expect motion.has_no_rebound()
 }
@@ -223,11 +240,11 @@ test "a bump has no rebound after a faint shake, or well after a buffet in a pul
 test "a buffet in a pull that ends in zeros has only a last swing, and not the pull's rebound" {
   var motion = at_rest
   for tick in 0..15 * second + each(0..20) {
-    _ = motion.step(Axes { heave: -1.0 + (F64(tick) * 0.314_159).cos() })
+    _ = play(edit motion, Axes { heave: -1.0 + (F64(tick) * 0.314_159).cos() })
   }
 
   for _ in 0..3 * second {
-    _ = motion.step(Axes {})
+    _ = play(edit motion, Axes {})
     expect motion.rig.pose.heave.abs() < 0.16
   }
 }
@@ -236,14 +253,14 @@ test "the end of a push is a jolt, unless the requests just stop" {
   var motion = at_rest
   _ = hold(edit motion, Axes { surge: 1.0 }, 20 * second)
   var cut = copy motion
-  expect cut.step(Axes {}).error().surge.abs() < 1e-4
+  expect play(edit cut, Axes {}).error().surge.abs() < 1e-4
   motion.expect_unnoticed_return()
 }
 
 test "a jolt that's too strong is scaled alike on every axis" {
   request = Axes { surge: 30.0, sway: -12.0, heave: 20.0, roll: 3.0, pitch: -6.0, yaw: 9.0 }
   var motion = at_rest
-  Delivery { felt, scale, .. } = motion.step(request)
+  Delivery { felt, scale, .. } = play(edit motion, request)
   expect 0.1 < scale < 0.5
   expect felt.is_near(request * scale, 0.01)
 }
@@ -252,7 +269,7 @@ test "a jolt that's too strong is scaled alike on every axis" {
 // reported, which it returns. The washout is emptied, so that all of the request is new.
 fn Motion.expect_direction_kept(self, jolt: Axes) -> F64 {
   fresh = Motion { ..self, washout: Washout() }
-  (with_jolt, without) = (fresh.after_step(jolt).1, fresh.after_step(none).1)
+  (with_jolt, without) = (preview(fresh, jolt), preview(fresh, none))
   added = jolt - with_jolt.error() + without.error()
   wanted = jolt * with_jolt.scale
 
@@ -284,7 +301,7 @@ test "a jolt that's too strong keeps its direction near the legs' ends" {
     Axes { surge: 0.005, heave: -0.02, yaw: 0.001 },
   )
   var motion = at_rest
-  for tick in 0..6 * second { _ = motion.step(slope * F64(tick)) }
+  for tick in 0..6 * second { _ = play(edit motion, slope * F64(tick)) }
   expect motion.rig.legs.any(length => (length - 2_800_000).abs() > 450_000)
 
   for signs in 0..64 {
@@ -297,7 +314,7 @@ test "a tilt that's weakened for want of room keeps its direction to within a de
   slope = each(-0.01, 0.02)
   var motion = at_rest
   for tick in 0..15 * second {
-    _ = motion.step(Axes { surge: -8.0, sway: 6.0, heave: slope * F64(tick) })
+    _ = play(edit motion, Axes { surge: -8.0, sway: 6.0, heave: slope * F64(tick) })
   }
 
   push = sensation.at_rest(motion.rig.pose)
@@ -322,7 +339,7 @@ test "a hard jolt leaves room for the tilt that follows it" {
 test "a move that the rig cuts short shows in the scale and the error" {
   // Softening never lets the deck get this fast.
   var motion = Motion { velocity: Axes { heave: 1.00095 } }
-  delivery = motion.step(none)
+  delivery = play(edit motion, none)
   expect delivery.scale == 0.5 and motion.rig.pose.heave.is_near(0.005, 1e-12)
   expect delivery.error().is_near(Axes { heave: 50.095 }, 1e-9)
 }
@@ -330,19 +347,19 @@ test "a move that the rig cuts short shows in the scale and the error" {
 test "a jolt fades out as it uses up the legs' travel" {
   request = Axes { heave: each(4.0, -4.0) }
   var motion = at_rest
-  scales = List.filled_by(30, _ => motion.step(request).scale)
+  scales = List.filled_by(30, _ => play(edit motion, request).scale)
   expect scales[..5].all(scale => scale == 1.0) and scales[29] < 0.2
   expect every tick in 1..30 { 0.0 <= scales[tick - 1] - scales[tick] < 0.25 }
 }
 
 test "near the legs' ends, a jolt is softened only if it leads farther out" {
   var motion = at_rest
-  for tick in 0..5 * second { _ = motion.step(Axes { heave: -0.02 * F64(tick) }) }
+  for tick in 0..5 * second { _ = play(edit motion, Axes { heave: -0.02 * F64(tick) }) }
   expect motion.rig.legs.all(length => length > 3_300_000)
 
   var outward = copy motion
-  expect outward.step(Axes { heave: -12.0 }).scale < 0.2
-  expect motion.step(Axes { heave: -7.0 }).scale == 1.0
+  expect play(edit outward, Axes { heave: -12.0 }).scale < 0.2
+  expect play(edit motion, Axes { heave: -7.0 }).scale == 1.0
 }
 
 // NOTES.md's limits on a cue.
@@ -351,8 +368,8 @@ const travel = Axes { surge: 0.45, sway: 0.45, heave: 0.6, roll: 0.33, pitch: 0.
 // Fails if the rig had to cut the tick short, which the pilot would feel as a bump. It also fails
 // if over a fifth of softening's reserves has gone, since some rarer flight might then bump.
 fn Motion.step_without_bump(edit self, request: Axes?, settings: Settings = Settings {}) {
-  (before, planned) = (@rig.legs, @plan(request, settings).0)
-  _ = @step(request, settings)
+  (before, planned) = (@rig.legs, @plan(request, settings, whole_tick).0)
+  _ = play(edit self, request, settings)
   expect @velocity == planned
   expect @rig.legs.all(length => 2_240_000 <= length <= 3_360_000)
   expect every leg, length in @rig.legs { (length - before[leg]).abs() <= 5_600 }
@@ -513,7 +530,7 @@ test "no run of pushes turns the deck fast enough to notice, however it's tuned"
     settings = random_settings(edit rng)
     for _ in 0..rng.below(2 * second) {
       before = motion.velocity
-      _ = motion.step(push, settings)
+      _ = play(edit motion, push, settings)
       expect motion.turn_rate() < 2.5
       expect (motion.velocity - before).angular().max_abs_component() / tick_seconds < 0.0701
     }
@@ -524,7 +541,7 @@ test "what a gain leaves out shows in the error, and not in the scale" {
   request = Axes { surge: 2.0, sway: -1.0, heave: 1.0, roll: 0.2, pitch: 0.1, yaw: -0.4 }
   gain = Axes { surge: 0.5, sway: 0.0, heave: 2.0, roll: 0.5, pitch: 1.0, yaw: 0.25 }
   var motion = at_rest
-  delivery = motion.step(request, Settings { gain })
+  delivery = play(edit motion, request, Settings { gain })
   left_out = Axes { surge: 1.0, sway: -1.0, heave: -1.0, roll: 0.1, yaw: -0.3 }
   expect delivery.error().is_near(left_out, 1e-5) and delivery.scale == 1.0
 }
@@ -533,7 +550,7 @@ test "softening keeps the direction of what the gains leave of a jolt" {
   request = Axes { surge: 30.0, sway: -12.0, heave: 20.0, roll: 3.0, pitch: -6.0, yaw: 9.0 }
   gain = Axes { surge: 0.5, sway: 2.0, heave: 0.0, roll: 1.0, pitch: 1.5, yaw: 0.25 }
   var motion = at_rest
-  Delivery { felt, scale, .. } = motion.step(request, Settings { gain })
+  Delivery { felt, scale, .. } = play(edit motion, request, Settings { gain })
   aim = Axes { surge: 15.0, sway: -24.0, roll: 3.0, pitch: -9.0, yaw: 2.25 }
   expect 0.1 < scale < 0.9 and felt.is_near(aim * scale, 0.01)
 }
@@ -542,7 +559,7 @@ test "softening keeps the direction of what the gains leave of a jolt" {
 fn false_pushes(axis: Axis, settings: Settings, cue_at: fn(Int) -> Axes) -> List<F64> {
   var motion = at_rest
   List.filled_by(40 * second, tick => {
-    felt = motion.step(cue_at(tick), settings).felt.along(axis)
+    felt = play(edit motion, cue_at(tick), settings).felt.along(axis)
     if felt * cue_at(tick).along(axis) > 0.0 { 0.0 } else { felt.abs() }
   })
 }

@@ -8,11 +8,14 @@ const ticks_to_get_in_step = 100
 // The share of the tick that had gone when a packet came.
 pub type Arrival = F64 where 0.0 <= it <= 1.0
 
-// How a cue counts in one tick. By default, it counts whole.
+// How a cue counts in one tick.
 pub data Timing {
-  replaced: Axes = Axes {},  // what the cues that it replaced in this tick add to it
-  is_overdue: Bool = false,  // whether the next cue should have come by now
+  replaced: Axes,    // what the cues that it replaced in this tick add to it
+  is_overdue: Bool,  // whether the next cue should have come by now
 }
+
+// For silence, or a cue that's on time and has the tick to itself.
+pub const whole_tick = Timing { replaced: Axes {}, is_overdue: false }
 
 pub type Pace {
   // The ticks between the stream's latest cues. Cues that share a tick count as one.

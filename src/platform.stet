@@ -2,7 +2,7 @@
 // or that the motion switch has turned off.
 import ./axes { Axes }
 import ./motion { Delivery, Motion, is_gentle }
-import ./pace { Arrival, Pace }
+import ./pace { Arrival, Pace, whole_tick }
 import ./rig { centered_legs, is_within_one_tick }
 import ./settings { Settings, Tuning }
 
@@ -41,7 +41,7 @@ pub type Platform {
 pub fn Platform.new() -> Platform { Platform {} }
 
 // Returns the reason if the command is refused.
-pub fn Platform.obey(edit self, command: Command, arrival: Arrival = 0.0) -> Refusal? {
+pub fn Platform.obey(edit self, command: Command, arrival: Arrival) -> Refusal? {
   claim if result is not none { identical(self, old self) }
   claim @motion.rig.legs == old @motion.rig.legs
   claim if command is not :attach {
@@ -149,7 +149,7 @@ pub fn Platform.tick(edit self) {
   spec is_silent =
     old @state is :settling or (old @state is :cueing(_, _) and old @settings.motion is :off)
   claim if is_silent {
-    (next, delivery) = (old @motion).after_step(none, old @settings)
+    (next, delivery) = (old @motion).after_step(none, old @settings, whole_tick)
     match @state {
       :settling => identical(@motion, next) and identical(@delivery, delivery)
       :parked => next.has_stopped_at_center()
@@ -171,7 +171,7 @@ pub fn Platform.tick(edit self) {
       @state = if ticks_left > 1 { :cueing(request, ticks_left - 1) } else { :settling }
     }
     :settling => {
-      @delivery = @motion.step(none, @settings)
+      @delivery = @motion.step(none, @settings, whole_tick)
       if @motion.is_at_rest() { self = Platform { state: :parked, settings: @settings } }
     }
   }

@@ -3,27 +3,30 @@ import ./helpers { only }
 
 const push = Axes { surge: 2.0 }
 
+// For a command that arrives just as a tick begins.
+fn Platform.obey_on_tick(edit self, command: Command) -> Refusal? { @obey(command, arrival: 0.0) }
+
 fn Platform.wait(edit self, ticks: Int) {
   for _ in 0..ticks { @tick() }
 }
 
 fn Platform.stream(edit self, request: Axes, ticks: Int) {
   for _ in 0..ticks {
-    expect @obey(:cue(request)) is none
+    expect @obey_on_tick(:cue(request)) is none
     @tick()
   }
 }
 
 fn detached() -> Platform {
   var platform = Platform()
-  expect platform.obey(:detach) is none
+  expect platform.obey_on_tick(:detach) is none
   platform
 }
 
 test "a cue that's refused at the bridge isn't played once the bridge has gone" {
   var platform = Platform()
-  expect platform.obey(:cue(push)) == :bridge_attached
-  expect platform.obey(:detach) is none
+  expect platform.obey_on_tick(:cue(push)) == :bridge_attached
+  expect platform.obey_on_tick(:detach) is none
   platform.wait(10)
   expect platform == Platform { state: :parked }
 }
@@ -124,7 +127,7 @@ test "a lone cue is given whole, even after a fast stream, or if it's sent twice
   var platform = detached(), steady = detached()
   platform.stream(Axes {}, each(0, 10))
   platform.wait(25)
-  for _ in 0..each(1, 2) { expect platform.obey(:cue(push)) is none }
+  for _ in 0..each(1, 2) { expect platform.obey_on_tick(:cue(push)) is none }
   platform.wait(25)
   steady.stream(push, 25)
   expect platform.motion == steady.motion
@@ -132,13 +135,13 @@ test "a lone cue is given whole, even after a fast stream, or if it's sent twice
 
 test "the bridge can't attach until the platform is back at rest" {
   var platform = detached()
-  _ = platform.obey(:cue(push))
+  _ = platform.obey_on_tick(:cue(push))
   while platform.state is not :parked {
-    expect platform.obey(:attach) == :still_moving
+    expect platform.obey_on_tick(:attach) == :still_moving
     platform.tick()
   }
 
-  expect platform.obey(:attach) is none
+  expect platform.obey_on_tick(:attach) is none
   expect platform == Platform()
 }
 
@@ -167,43 +170,43 @@ test "the bridge can't attach to a deck that's passing through center" {
   expect platform.motion.rig.legs == centered_legs
   expect platform.motion.rig.pose.is_near(Axes {}, 1e-9)
 
-  expect platform.obey(:cue(Axes {})) is none
-  expect platform.obey(:attach) == :still_moving
+  expect platform.obey_on_tick(:cue(Axes {})) is none
+  expect platform.obey_on_tick(:attach) == :still_moving
 }
 
 test "the bridge can attach during a stream of zeros, whose next cue is refused" {
   var platform = detached()
   platform.stream(push, 20)
   platform.stream(Axes {}, 100)
-  expect platform.obey(:attach) == :still_moving
+  expect platform.obey_on_tick(:attach) == :still_moving
   platform.stream(Axes {}, 2000)
-  expect platform.obey(:attach) is none
-  expect platform.obey(:cue(Axes {})) == :bridge_attached
+  expect platform.obey_on_tick(:attach) is none
+  expect platform.obey_on_tick(:cue(Axes {})) == :bridge_attached
 }
 
 test "detaching again doesn't interrupt a flight" {
   var platform = detached()
   platform.stream(push, 20)
   before = copy platform
-  expect platform.obey(:detach) is none
+  expect platform.obey_on_tick(:detach) is none
   expect platform == before
 }
 
 test "a cue keeps the bridge off, even if the gains leave nothing of it" {
   var platform = detached()
-  expect platform.obey(:tune(Tuning { gain: Axes {} })) is none
+  expect platform.obey_on_tick(:tune(Tuning { gain: Axes {} })) is none
   platform.stream(push, 20)
   expect platform.motion.is_at_rest() and platform.delivery.error() == push
-  expect platform.obey(:attach) == :still_moving
+  expect platform.obey_on_tick(:attach) == :still_moving
 }
 
 test "with the motion off, the deck comes home just as in silence, whatever is streamed" {
   var platform = detached()
   platform.stream(Axes { surge: 2.0, sway: -1.0, heave: 1.0, yaw: 0.3 }, each(1, 20, 600))
-  expect platform.obey(:tune(Tuning { motion: :off })) is none
+  expect platform.obey_on_tick(:tune(Tuning { motion: :off })) is none
   var silent = Platform { ..platform, state: :settling, settings: Settings {} }
   for _ in 0..2000 {
-    expect platform.obey(:cue(push)) == :motion_off
+    expect platform.obey_on_tick(:cue(push)) == :motion_off
     platform.tick()
     silent.tick()
     expect platform == Platform { ..silent, settings: Settings { motion: :off } }
@@ -220,9 +223,9 @@ test "the motion stays off through the bridge and other tunes" {
     :tune(Tuning { tilt: 4.0 }),
     :detach,
   ] {
-    expect platform.obey(command) is none
+    expect platform.obey_on_tick(command) is none
     platform.tick()
   }
 
-  expect platform.obey(:cue(push)) == :motion_off
+  expect platform.obey_on_tick(:cue(push)) == :motion_off
 }

@@ -115,8 +115,8 @@ test "a cue that's refused in someone else's flight gets its own error, for any 
   refusal = each(Refusal.busy, :too_many_senders)
   streamer = Endpoint { address: :v4(1), port: 5000 }
   var station = Station()
-  _ = station.receive(streamer, 1, :detach)
-  _ = station.receive(streamer, 2, :cue(Axes { heave: -20.0 }))
+  _ = station.receive(streamer, 1, :detach, arrival: 0.0)
+  _ = station.receive(streamer, 2, :cue(Axes { heave: -20.0 }), arrival: 0.0)
   station.tick()
 
   cue = Axes { sway: 1.0, yaw: -0.5 }
@@ -136,13 +136,13 @@ fn fly_checking_replies(phases: [Phase]) -> State {
   sender = Endpoint { address: :v4(1), port: 5000 }
   var station = Station(), earlier = Axes {}, middle = Axes {}
   var asked = Axes {}, asked_until = 0
-  _ = station.receive(sender, 1, :detach)
+  _ = station.receive(sender, 1, :detach, arrival: 0.0)
   for phase in phases + [Phase { cue: none, ticks: 255 }] {
     for _ in 0..phase.ticks {
       if phase.cue is some(values) {
         asked = Axes.from(axis => F64(values[Int(axis)]) / 8.0)
         asked_until = station.ticks + 25
-        expect station.receive(sender, station.ticks + 2, :cue(asked)) == :accepted
+        expect station.receive(sender, station.ticks + 2, :cue(asked), arrival: 0.0) == :accepted
       }
 
       if station.ticks >= asked_until { asked = Axes {} }

@@ -1,7 +1,7 @@
 // All of the server's state. It decides whose packets reach the platform.
 import addr { Endpoint }
 import ./axes { Axes }
-import ./pace { Arrival }
+import ./pace { Arrival, whole_tick }
 import ./platform { Command, Platform, cue_lifetime }
 import ./rig { is_within_one_tick }
 import ./senders { Senders, Sequence }
@@ -26,7 +26,7 @@ pub fn Station.receive(
   sender: Endpoint,
   sequence: Sequence,
   command: Command,
-  arrival: Arrival = 0.0,
+  arrival: Arrival,
 ) -> Verdict {
   // A late or duplicate packet is ignored and changes nothing, and no other packet is ignored.
   claim (result is :ignored) == (sequence <= (old @senders).last_sequence(sender))
@@ -114,7 +114,7 @@ pub fn Station.tick(edit self) {
   // With the motion off, no cue outlasts a tick, and the deck stays at center or moves as it does
   // in silence, whatever was asked of it.
   claim if @platform.settings.motion is :off {
-    (silent, _) = (old @platform.motion).after_step(none, @platform.settings)
+    (silent, _) = (old @platform.motion).after_step(none, @platform.settings, whole_tick)
     match @platform.state {
       :boarding | :parked => @platform.motion.rig.pose == Axes {}
       :settling => identical(@platform.motion, silent)

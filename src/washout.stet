@@ -2,7 +2,7 @@
 // which it gives by tilting.
 import vectors { vec2 }
 import ./axes { Axes, Axis }
-import ./pace { Timing }
+import ./pace { Timing, whole_tick }
 import ./rig { tick_seconds }
 import ./sensation { gravity }
 import ./settings { Settings }
@@ -27,7 +27,7 @@ pub type Washout {
 pub fn Washout.new() -> Washout { Washout {} }
 
 // Call this once for each tick.
-pub fn Washout.record(edit self, request: Axes, settings: Settings, timing: Timing = Timing {}) {
+pub fn Washout.record(edit self, request: Axes, settings: Settings, timing: Timing) {
   change = @change(request, timing)
   for at, axis in Axis.all {
     @shakes[at].record(request.along(axis), change.along(axis))
@@ -77,7 +77,7 @@ pub fn Washout.take_as_lasting(edit self, request: Axes) {
   @sustained = request
   @learned = [0; 6]
   prove every axis: Axis {
-    new = (request - @sustained + Axes {}).along(axis)
+    new = (request - @sustained + whole_tick.replaced).along(axis)
     not (new > 0.0) and not (new < 0.0)
   }
 }
@@ -85,20 +85,14 @@ pub fn Washout.take_as_lasting(edit self, request: Axes) {
 // Whether this request would give no jolt on any axis, at any pose and under any settings.
 pub spec fn Washout.has_no_jolt_for(self, request: Axes) -> Bool {
   every pose: Axes, settings: Settings, axis: Axis {
-    not (@jolt(request, pose, settings).along(axis).abs() > 0.0)
+    not (@jolt(request, pose, settings, whole_tick).along(axis).abs() > 0.0)
   }
 }
 
 // Returns the part of the request that's new, with its gain. It's only larger than what's aimed for
 // where that cancels a leftover tilt, or is part of a shake. Otherwise every bump would be followed
 // by one the other way, which the aircraft never had.
-pub fn Washout.jolt(
-  self,
-  request: Axes,
-  pose: Axes,
-  settings: Settings,
-  timing: Timing = Timing {},
-) -> Axes {
+pub fn Washout.jolt(self, request: Axes, pose: Axes, settings: Settings, timing: Timing) -> Axes {
   // Under any settings, a jolt goes the way that the aircraft's own cue has changed, or is nothing.
   // So there's none on an axis whose cue has all lasted.
   claim every axis: Axis {

@@ -4,18 +4,22 @@ import ./helpers { only }
 
 fn Washout.hold(edit self, request: Axes, seconds: F64, settings: Settings = Settings {}) {
   for _ in 0..(seconds / tick_seconds).round().to_int_clamped(0, 10_000) {
-    @record(request, settings)
+    @record(request, settings, whole_tick)
   }
+}
+
+fn Washout.jolt_at_center(self, request: Axes, settings: Settings) -> Axes {
+  @jolt(request, Axes {}, settings, whole_tick)
 }
 
 test "a jolt fades over a quarter of a second, and the start of a turn over one" {
   axis = each(Axis.all)
   request = only(axis, 1.0)
   var washout = Washout()
-  expect washout.jolt(request, Axes {}, Settings {}) == request
+  expect washout.jolt_at_center(request, Settings {}) == request
 
   washout.hold(request, if axis is :roll | :pitch | :yaw { 1.0 } else { 0.25 })
-  expect washout.jolt(request, Axes {}, Settings {}).is_near(request * F64(-1).exp(), 0.01)
+  expect washout.jolt_at_center(request, Settings {}).is_near(request * F64(-1).exp(), 0.01)
 }
 
 test "each axis's jolt has its own gain, and fades over its own time" {
@@ -24,10 +28,10 @@ test "each axis's jolt has its own gain, and fades over its own time" {
   fade = Axes { surge: 5.0, sway: 0.5, heave: 1.0, roll: 0.3, pitch: 2.0, yaw: 3.0 }
   (request, settings) = (Axes.from(_ => -1.0), Settings { gain, fade })
   var washout = Washout()
-  expect washout.jolt(request, Axes {}, settings) == -gain
+  expect washout.jolt_at_center(request, settings) == -gain
 
   washout.hold(request, fade.along(axis), settings)
-  left = washout.jolt(request, Axes {}, settings).along(axis)
+  left = washout.jolt_at_center(request, settings).along(axis)
   expect left.is_near(-gain.along(axis) * F64(-1).exp(), 0.01)
 }
 
@@ -37,25 +41,25 @@ test "a jolt that's still fading goes on from where it was, under the new settin
   washout.hold(request, 0.25, Settings { gain: Axes.from(_ => each(0.0, 1.0)) })
 
   tuned = Settings { gain: Axes.from(_ => 2.0), fade: Axes.from(_ => 5.0) }
-  expect washout.jolt(request, Axes {}, tuned).heave.is_near(-2.0 * F64(-1).exp(), 0.02)
+  expect washout.jolt_at_center(request, tuned).heave.is_near(-2.0 * F64(-1).exp(), 0.02)
   washout.hold(request, 5.0, tuned)
-  expect washout.jolt(request, Axes {}, tuned).heave.is_near(-2.0 * F64(-2).exp(), 0.01)
+  expect washout.jolt_at_center(request, tuned).heave.is_near(-2.0 * F64(-2).exp(), 0.01)
 }
 
 test "a new fade takes jolts away for a second, but only on an axis that it changes as it shakes" {
   var washout = Washout()
   for tick in 0..100 {
-    washout.record(Axes { heave: 1.0, roll: 1.0 } * F64(tick).cos(), Settings {})
+    washout.record(Axes { heave: 1.0, roll: 1.0 } * F64(tick).cos(), Settings {}, whole_tick)
   }
 
   tuned = Settings { fade: Axes { ..Settings {}.fade, roll: 2.0, yaw: 2.0 } }
   request = Axes { heave: 9.0, roll: 9.0, yaw: 9.0 }
-  washout.record(Axes {}, tuned)
-  early = washout.jolt(request, Axes {}, tuned)
+  washout.record(Axes {}, tuned, whole_tick)
+  early = washout.jolt_at_center(request, tuned)
   expect early.heave > 8.5 and early.roll < 0.1 and early.yaw == 9.0
 
   washout.hold(Axes {}, 0.99, tuned)
-  expect washout.jolt(request, Axes {}, tuned).roll.is_near(9.0, 1e-9)
+  expect washout.jolt_at_center(request, tuned).roll.is_near(9.0, 1e-9)
 }
 
 test "a second's learning finds the push under a buffet, and leaves little for a long fade" {
@@ -65,10 +69,10 @@ test "a second's learning finds the push under a buffet, and leaves little for a
     List.filled_by(100, at => Axes { heave: (tau * hertz * F64(at) / 100.0 + phase).cos() - 3.0 })
   var washout = Washout()
   washout.take_as_lasting(cues[0])
-  for cue in cues { washout.record(cue, settings) }
+  for cue in cues { washout.record(cue, settings, whole_tick) }
 
   // A plain mean would leave up to 0.32 / hertz. The last few cues count as they do under `fade`.
-  left = washout.jolt(Axes { heave: -3.0 }, Axes {}, settings).heave
+  left = washout.jolt_at_center(Axes { heave: -3.0 }, settings).heave
   expect left.abs() < 0.35 / (hertz * hertz) + 0.002
 }
 

@@ -4,7 +4,7 @@ import tasks
 import server/scenarios { udp_connect_to, wait }
 import ../axes { Axes }
 import ../main { with_server }
-import ../motion
+import ../motion { at_rest, play }
 import ../replies { axes_in, field, numbers, tick_of }
 import ./client { centered, send, stream, tune, zeros }
 
@@ -121,9 +121,9 @@ test "lean holds a roll back, and the chop goes on through it" {
 
     // The chop is felt as it is with no roll, but for the 0.006 m/s² that 2° takes off the seat.
     // That can count twice, since a jolt may make up for it, and creeping then takes that back.
-    var level = motion.at_rest
+    var level = at_rest
     for at, reply in replies {
-      error = level.step(Axes { heave: chop(at) }).error()
+      error = play(edit level, Axes { heave: chop(at) }).error()
       expect axes_in(reply, "error").heave.is_near(error.heave, 0.012)
     }
 
