@@ -1,12 +1,13 @@
 // Splits what the aircraft does into a jolt, which the deck gives by moving, and a sustained push,
 // which it gives by tilting.
-import vectors { vec2 }
 import ./axes { Axes, Axis }
 import ./pace { Timing, whole_tick }
+import ./rebound { Aim }
 import ./rig { tick_seconds }
-import ./sensation { gravity }
+import ./sensation
 import ./settings { Settings }
 import ./shake { Shake }
+import ./tilting
 
 // One instant of a cue doesn't show how much of it is a buffet. So when an axis's lasting push is
 // in doubt, it's learned again as the mean of a second's requests, and meanwhile its jolts fade in.
@@ -89,9 +90,7 @@ pub spec fn Washout.has_no_jolt_for(self, request: Axes) -> Bool {
   }
 }
 
-// Returns the part of the request that's new, with its gain. It's only larger than what's aimed for
-// where that cancels a leftover tilt, or is part of a shake. Otherwise every bump would be followed
-// by one the other way, which the aircraft never had.
+// Returns the part of the request that's new, with its gain, and with its rebound limited.
 pub fn Washout.jolt(self, request: Axes, pose: Axes, settings: Settings, timing: Timing) -> Axes {
   // Under any settings, a jolt goes the way that the aircraft's own cue has changed, or is nothing.
   // So there's none on an axis whose cue has all lasted.
@@ -111,38 +110,31 @@ pub fn Washout.jolt(self, request: Axes, pose: Axes, settings: Settings, timing:
     every axis: Axis { not (result.along(axis).abs() > 0.0) }
   }
 
-  (aim, mean) = (settings.with_gain(request), settings.with_gain(request + timing.replaced))
-  (change, missing) = (@change(request, timing), aim - sensation.at_rest(pose))
+  (cue, mean) = (settings.with_gain(request), settings.with_gain(request + timing.replaced))
+  (change, missing) = (@change(request, timing), cue - sensation.at_rest(pose))
   Axes.from(axis => {
-    (new, gain) = (change.along(axis), settings.gain.along(axis))
-    @jolt_on(axis, new, gain, aim.along(axis), missing.along(axis), mean.along(axis))
+    aim = Aim { cue: cue.along(axis), tick_mean: mean.along(axis), missing: missing.along(axis) }
+    @jolt_on(axis, change.along(axis), settings.gain.along(axis), aim)
   })
 }
 
-// `gap` is what the deck's tilt leaves of `aim`, and `mean` is the aim over the whole tick. So a
-// bump that ends within the tick is given up to there, but only in its own direction.
-fn Washout.jolt_on(self, axis: Axis, new: F64, gain: F64, aim: F64, gap: F64, mean: F64) -> F64 {
+fn Washout.jolt_on(self, axis: Axis, change: F64, gain: F64, aim: Aim) -> F64 {
   require 0.0 <= gain <= 2.0
-  claim (if result > 0.0 { new > 0.0 }) and (if result < 0.0 { new < 0.0 })
-  claim not (result.abs() > (new * gain).abs())
+  claim (if result > 0.0 { change > 0.0 }) and (if result < 0.0 { change < 0.0 })
+  claim not (result.abs() > (change * gain).abs())
 
-  size = aim.abs() + @shakes[Int(axis)].rebound_allowed(new) * gain
-  prove not (size < 0.0)
-  limited = (new * gain).clamp(min(min(-size, gap), mean), max(max(size, gap), mean))
-  prove (if limited > 0.0 { new > 0.0 }) and (if limited < 0.0 { new < 0.0 })
-  prove not (limited.abs() > (new * gain).abs())
+  rebound = @shakes[Int(axis)].rebound_allowed(change) * gain
+  limited = aim.limit(change * gain, rebound)
+  prove (if limited > 0.0 { change > 0.0 }) and (if limited < 0.0 { change < 0.0 })
+  prove not (limited.abs() > (change * gain).abs())
   limited * @confidence(axis)
 }
 
-// Returns the pose at which gravity feels like the sustained push, or like as much of it as the
-// steepest tilt can give in the same direction. A push that has ended asks for no tilt.
+// Returns the pose that gives the lasting push, with its gain. A push that has ended asks for no
+// tilt.
 pub fn Washout.tilt(self, request: Axes, settings: Settings) -> Axes {
-  push = settings.with_gain(Axes.from(axis => @push_left(axis, request)))
-  wanted = vec2(push.surge, push.sway) / gravity
-  steepest = settings.tilt.to_radians().sin()
-  slope = if wanted.length() > steepest { wanted * (steepest / wanted.length()) } else { wanted }
-  pitch = slope.x.asin()
-  Axes { pitch, roll: (-slope.y / pitch.cos()).asin() }
+  push = Axes.from(axis => @push_left(axis, request))
+  tilting.pose_for(settings.with_gain(push), steepest: settings.tilt)
 }
 
 // Returns the sustained push on one axis, or the request's size if that's smaller. A cue that's
