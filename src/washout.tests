@@ -1,6 +1,7 @@
 import math { tau }
 import ./axes { Axis }
 import ./helpers { only }
+import ./rig { tick_seconds }
 
 fn Washout.hold(edit self, request: Axes, seconds: F64, settings: Settings = Settings {}) {
   for _ in 0..(seconds / tick_seconds).round().to_int_clamped(0, 10_000) {
