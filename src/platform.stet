@@ -9,10 +9,10 @@ import ./settings { Settings, Tuning }
 pub const cue_lifetime = 25  // ticks
 
 pub type State =
-  | boarding  // at rest, with the bridge attached
-  | parked    // at rest, and free to move
-  | cueing(request: Axes, ticks_left: Int)
-  | settling  // creeping back to center, since the cues have stopped
+  | boarding                          // at rest, with the bridge attached
+  | parked                            // at rest, and free to move
+  | cueing(request: Axes, age: Size)  // playing a cue, which has had `age` ticks so far
+  | settling                          // creeping back to center, since the cues have stopped
 
 pub type Command = cue(Axes) | attach | detach | tune(Tuning)
 
@@ -35,7 +35,7 @@ pub type Platform {
   }
 
   // A cue is never held for more than a quarter of a second.
-  claim if @state is :cueing(_, ticks_left) { 1 <= ticks_left <= 25 }
+  claim if @state is :cueing(_, age) { 0 <= age < 25 }
 
 // It starts with the bridge attached, so that nothing moves until someone says that it's safe.
 pub fn Platform.new() -> Platform { Platform {} }
@@ -66,7 +66,7 @@ pub fn Platform.obey(edit self, command: Command, arrival: Arrival) -> Refusal? 
 
   // A cue that's accepted is the one that's played. `detach` does nothing but take the bridge away.
   claim if command is :cue(asked) and result is none {
-    @state is :cueing(playing, 25) and identical(playing, asked)
+    @state is :cueing(playing, 0) and identical(playing, asked)
   }
 
   claim if command is :detach { result is none }
@@ -91,12 +91,11 @@ pub fn Platform.obey(edit self, command: Command, arrival: Arrival) -> Refusal? 
       if @state is :boarding { return :bridge_attached }
       if @settings.motion is :off { return :motion_off }
       match @state {
-        :cueing(earlier, ticks_left) =>
-          @pace.record(earlier, cue_lifetime - ticks_left, request, arrival)
+        :cueing(earlier, age) => @pace.record(earlier, age, request, arrival)
         else => @pace = Pace()
       }
 
-      @state = :cueing(request, cue_lifetime)
+      @state = :cueing(request, 0)
     }
     :attach => {
       if not @is_still() { return :still_moving }
@@ -134,11 +133,11 @@ pub fn Platform.tick(edit self) {
   claim identical(@settings, old @settings)
 
   // Every tick brings a cue nearer to its end, and only a command starts another.
-  claim if @state is :cueing(_, after) { old @state is :cueing(_, before) and after < before }
+  claim if @state is :cueing(_, after) { old @state is :cueing(_, before) and after > before }
 
   // The deck takes one step, for its cue or for silence, and that step is the one that's reported.
-  claim if old @state is :cueing(request, ticks_left) and old @settings.motion is :on {
-    timing = (old @pace).timing(cue_lifetime - ticks_left)
+  claim if old @state is :cueing(request, age) and old @settings.motion is :on {
+    timing = (old @pace).timing(age)
     (next, delivery) = (old @motion).after_step(request, old @settings, timing)
     identical(@motion, next)
       and identical(@delivery, delivery)
@@ -165,10 +164,10 @@ pub fn Platform.tick(edit self) {
   if @state is :cueing(_, _) and @settings.motion is :off { @state = :settling }
   match @state {
     :boarding | :parked => {}
-    :cueing(request, ticks_left) => {
-      @delivery = @motion.step(request, @settings, @pace.timing(cue_lifetime - ticks_left))
+    :cueing(request, age) => {
+      @delivery = @motion.step(request, @settings, @pace.timing(age))
       @pace.end_tick()
-      @state = if ticks_left > 1 { :cueing(request, ticks_left - 1) } else { :settling }
+      @state = if age + 1 < cue_lifetime { :cueing(request, age + 1) } else { :settling }
     }
     :settling => {
       @delivery = @motion.step(none, @settings, whole_tick)

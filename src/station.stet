@@ -83,7 +83,7 @@ pub fn Station.receive(
     } else if old @platform.settings.motion is :off {
       result is :refused(:unsafe(:motion_off))
     } else {
-      result is :accepted and @platform.state is :cueing(playing, 25) and identical(playing, asked)
+      result is :accepted and @platform.state is :cueing(playing, 0) and identical(playing, asked)
     }
   }
 
