@@ -98,12 +98,13 @@ pub fn Motion.step(edit self, request: Axes?, settings: Settings, timing: Timing
   }
 }
 
-// Takes up a request that has gone on without the deck, so that only its changes are jolts.
+// Takes up a request that has gone on without the deck, so that only its changes are jolts. Those
+// fade in over a second, while the lasting push is learned again.
 pub fn Motion.rejoin(edit self, request: Axes) {
   claim identical(@rig, old @rig) and identical(@velocity, old @velocity)
   claim @has_no_jolt_for(request)
 
-  @washout.take_as_lasting(request)
+  @washout.rejoin(request)
 }
 
 pub spec fn Motion.has_no_jolt_for(self, request: Axes) -> Bool {

@@ -117,7 +117,8 @@ fn Platform.is_still(self) -> Bool {
   }
 }
 
-// Treats the cue that's running as one that has lasted, so that it gives its tilt and no jolt.
+// Treats the running cue as one that has lasted, so that it gives its tilt and no jolt. That starts
+// a second of learning the lasting push, over which the stream's jolts fade in.
 pub fn Platform.rejoin(edit self) {
   claim identical(@state, old @state) and identical(@settings, old @settings)
   claim identical(@motion.rig, old @motion.rig)

@@ -1,8 +1,9 @@
 // All of the server's state. It decides whose packets reach the platform.
 import addr { Endpoint }
 import ./axes { Axes }
+import ./interruption { Interruption }
 import ./pace { Arrival, whole_tick }
-import ./platform { Command, Platform, cue_lifetime }
+import ./platform { Command, Platform }
 import ./rig { is_within_one_tick }
 import ./senders { Senders, Sequence }
 
@@ -11,8 +12,7 @@ pub type Station {
   pub readonly platform: Platform = Platform(),
   pub readonly senders: Senders = Senders(),
   streamer: Endpoint? = none,  // who sent the latest cue that was accepted
-  // When the motion switch last held a cue back, unless another has been played since.
-  held_back_at: Size? = none,
+  interruption: Interruption = Interruption(),
 }
 
 pub fn Station.new() -> Station { Station {} }
@@ -52,6 +52,23 @@ pub fn Station.receive(
       == (is_intruder and command is :cue(_) and old @platform.settings.motion is :on)
   }
 
+  // Nobody else can change a flight, except to tune it, or to attach the bridge if it's standing
+  // still.
+  claim if is_intruder and command is not :tune(_) and not identical(@platform, old @platform) {
+    command is :attach and (old @platform.motion).has_stopped_at_center()
+  }
+
+  // A cue that isn't refused as busy is played, unless the bridge is attached or the motion is off.
+  claim if command is :cue(asked) and result is not :ignored | :refused(:too_many_senders | :busy) {
+    if old @platform.state is :boarding {
+      result is :refused(:unsafe(:bridge_attached))
+    } else if old @platform.settings.motion is :off {
+      result is :refused(:unsafe(:motion_off))
+    } else {
+      result is :accepted and @platform.state is :cueing(playing, 0) and identical(playing, asked)
+    }
+  }
+
   // Anyone that there's room for may tune, in any state. That changes nothing but the settings, so
   // it doesn't start or prolong a stream. No other packet changes them.
   claim if command is :tune(tuning) and result is not :ignored | :refused(:too_many_senders) {
@@ -70,34 +87,17 @@ pub fn Station.receive(
 
   claim if old @platform.settings.motion is :off and command is :cue(_) { result is not :accepted }
 
-  // Otherwise nobody else can change a flight, unless it's standing still and they attach the
-  // bridge.
-  claim if is_intruder and command is not :tune(_) and not identical(@platform, old @platform) {
-    command is :attach and (old @platform.motion).has_stopped_at_center()
-  }
-
-  // Any other cue is played, unless the bridge is attached or the motion is off.
-  claim if command is :cue(asked) and result is not :ignored | :refused(:too_many_senders | :busy) {
-    if old @platform.state is :boarding {
-      result is :refused(:unsafe(:bridge_attached))
-    } else if old @platform.settings.motion is :off {
-      result is :refused(:unsafe(:motion_off))
-    } else {
-      result is :accepted and @platform.state is :cueing(playing, 0) and identical(playing, asked)
-    }
-  }
-
   match @senders.admit(sender, sequence, @ticks) {
     :fresh => {}
     :stale => return :ignored
     :no_room => return :refused(:too_many_senders)
   }
 
-  is_cue = command is :cue(_)
-  if is_cue and @platform.settings.motion is :off { @held_back_at = @ticks }
+  (is_cue, motion) = (command is :cue(_), @platform.settings.motion)
+  if is_cue { @interruption.record_cue(motion, @ticks) }
 
   // Two streams at once would shake the cabin between them. With the motion off, neither plays.
-  is_playing = @platform.state is :cueing(_, _) and @platform.settings.motion is :on
+  is_playing = @platform.state is :cueing(_, _) and motion is :on
   if is_cue and is_playing and @streamer != sender { return :refused(:busy) }
   if @platform.obey(command, arrival) is some(reason) { return :refused(:unsafe(reason)) }
   if is_cue { @streamer = sender }
@@ -122,19 +122,11 @@ pub fn Station.tick(edit self) {
     }
   }
 
-  if @platform.state is :cueing(_, _) {
-    match @platform.settings.motion {
-      :off => @held_back_at = @ticks
-      :on => @rejoin_held_stream()
-    }
+  is_running = @platform.state is :cueing(_, _)
+  if is_running and @interruption.record_tick(@platform.settings.motion, @ticks) {
+    @platform.rejoin()
   }
 
   @platform.tick()
   @ticks += 1
-}
-
-// A stream that ran on while the motion was off isn't new. Playing it as if it were would give the
-// pilot a jolt that the aircraft didn't have.
-fn Station.rejoin_held_stream(edit self) {
-  if @held_back_at.take() is some(tick) and @ticks - tick <= cue_lifetime { @platform.rejoin() }
 }

@@ -63,8 +63,9 @@ pub fn Washout.is_turn_shaking(self) -> Bool {
   [Axis.roll, :pitch, :yaw].any(axis => @channels[Int(axis)].shake.is_shaking())
 }
 
-// For a request that has gone on unrecorded, so that none of it is new.
-pub fn Washout.take_as_lasting(edit self, request: Axes) {
+// For a request that has gone on unrecorded, so that none of it is new. It's only a first guess at
+// the lasting push, so every axis starts a second of learning.
+pub fn Washout.rejoin(edit self, request: Axes) {
   claim @has_no_jolt_for(request)
 
   for at, axis in Axis.all { @channels[at].lasting.learn_from(request.along(axis)) }

@@ -69,7 +69,7 @@ test "a second's learning finds the push under a buffet, and leaves little for a
   cues =
     List.filled_by(100, at => Axes { heave: (tau * hertz * F64(at) / 100.0 + phase).cos() - 3.0 })
   var washout = Washout()
-  washout.take_as_lasting(cues[0])
+  washout.rejoin(cues[0])
   for cue in cues { washout.record(cue, settings, whole_tick) }
 
   // A plain mean would leave up to 0.32 / hertz. The last few cues count as they do under `fade`.
