@@ -4,8 +4,6 @@ import ./creep
 import ./rig { tick_seconds }
 import ./settings { Lean }
 
-pub type Share = F64 where 0.0 <= it <= 1.0
-
 // In one tick, a turn may use only this share of the speed that's to spare, so that it fades out.
 const allowance = 0.15
 
@@ -22,31 +20,39 @@ const trace = 1e-9
 // followed each swing would give more of them one way than the other, and carry the deck along.
 const recovery = tick_seconds / 2.0
 
-// Returns the largest share that may follow the latest tick's.
-pub fn ceiling(latest: Share, is_shaking: Bool) -> Share {
-  if is_shaking { min(latest + recovery, 1.0) } else { 1.0 }
+// The turn that a cue asks for in one tick, and the deck that would give it.
+pub data Turn {
+  kick: Axes,      // what the cue's jolt would add to the deck's velocity
+  velocity: Axes,  // the deck's, without that
+  offset: Axes,    // the deck's pose, less the tilt that's wanted
+  is_shaking: Bool,
 }
 
-// Returns the share of `kick`'s roll, pitch and yaw that may be added to the deck's velocity.
-// `offset` is the deck's pose, less the tilt that's wanted, and `most` comes from `ceiling`.
-pub fn turn_share(lean: Lean, offset: Axes, velocity: Axes, kick: Axes, most: Share) -> F64 {
-  claim 0.0 <= result <= 1.0
-  claim if lean is :off { result == 1.0 }
+// What `lean` leaves of a tick's roll, pitch and yaw.
+pub type TurnLimit { pub readonly share: F64 }
+  // Here as elsewhere, a share is an F64 with a claim, since a `where` would only be guarded.
+  claim 0.0 <= @share <= 1.0
 
-  :within(degrees) = lean else return 1.0
-  room = min(
-    share_on(:roll, degrees.to_radians(), offset, velocity, kick),
-    share_on(:pitch, degrees.to_radians(), offset, velocity, kick),
-  )
-  min(room, most)
+pub const no_limit = TurnLimit { share: 1.0 }
+
+// Returns the limit for the tick that follows this one's.
+pub fn TurnLimit.next(self, lean: Lean, turn: Turn) -> TurnLimit {
+  claim if lean is :off { result.share == 1.0 }
+
+  :within(degrees) = lean else return no_limit
+  limit = degrees.to_radians()
+  room = min(turn.share_on(:roll, limit), turn.share_on(:pitch, limit))
+  ceiling = if turn.is_shaking { @share + recovery } else { 1.0 }
+  TurnLimit { share: min(room, ceiling) }
 }
 
-fn share_on(axis: Axis, limit: F64, offset: Axes, velocity: Axes, kick: Axes) -> F64 {
+// Returns the share of the kick that keeps the deck within `limit` of its tilt on one axis.
+fn Turn.share_on(self, axis: Axis, limit: F64) -> F64 {
   claim 0.0 <= result <= 1.0
 
   // Everything is measured in the direction of the kick. Past the limit, the room is negative.
-  (way, size) = (kick.along(axis).sign(), kick.along(axis).abs())
-  (room, speed) = (limit - offset.along(axis) * way, velocity.along(axis) * way)
+  (way, size) = (@kick.along(axis).sign(), @kick.along(axis).abs())
+  (room, speed) = (limit - @offset.along(axis) * way, @velocity.along(axis) * way)
   spare = creep.speed_to_stop_within(axis, room) - speed
 
   // What an earlier turn has added to the creep back may be taken away again.

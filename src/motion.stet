@@ -1,7 +1,7 @@
 // Turns requested sensations into movement, one tick at a time.
 import ./axes { Axes }
 import ./creep
-import ./lean { Share }
+import ./lean { Turn, TurnLimit }
 import ./pace { Timing }
 import ./rig { Rig, is_within_one_tick, tick_seconds }
 import ./sensation
@@ -13,7 +13,7 @@ pub type Motion {
   pub readonly rig: Rig = rig.centered,
   pub readonly velocity: Axes = Axes {},  // over the latest tick
   washout: Washout = Washout(),
-  turn_share: Share = 1.0,  // what `lean` left of the latest tick's turn
+  turn_limit: TurnLimit = lean.no_limit,  // of the latest tick
 }
   // The velocity is always a number, so the deck can always creep home.
   claim @velocity.is_within(10.0, 10.0)
@@ -66,11 +66,11 @@ pub fn Motion.step(edit self, request: Axes?, settings: Settings, timing: Timing
 
   // The rig can weaken the plan further, but only as a whole, and `scale` counts both shares.
   claim {
-    (planned, softened, _) = (old self).plan(request, settings, timing)
+    planned = (old self).plan(request, settings, timing)
     any kept: F64 {
       0.0 <= kept <= 1.0
-        and identical(result.scale, softened * kept)
-        and identical(@velocity, if kept > 0.0 { planned * kept } else { Axes {} })
+        and identical(result.scale, planned.scale * kept)
+        and identical(@velocity, if kept > 0.0 { planned.velocity * kept } else { Axes {} })
     }
   }
 
@@ -79,8 +79,8 @@ pub fn Motion.step(edit self, request: Axes?, settings: Settings, timing: Timing
   }
 
   (pose, before) = (@rig.pose, @velocity)
-  (velocity, softened, turn_share) = @plan(request, settings, timing)
-  @turn_share = turn_share
+  Plan { velocity, scale, turn_limit } = @plan(request, settings, timing)
+  @turn_limit = turn_limit
   prove if request is none { is_gentle(before, velocity) }
   @washout.record(request else Axes {}, settings, timing)
   prove if request is none { velocity.is_within(11.0, 11.0) }
@@ -94,7 +94,7 @@ pub fn Motion.step(edit self, request: Axes?, settings: Settings, timing: Timing
   Delivery {
     request: request else Axes {},
     felt: sensation.felt(pose, before, @velocity),
-    scale: softened * kept,
+    scale: scale * kept,
   }
 }
 
@@ -123,13 +123,18 @@ pub fn Motion.after_step(
   (next, delivery)
 }
 
-// Returns the velocity for the next tick, the share of the jolt that the legs have room for, and
-// the share of its turn that `lean` leaves.
-fn Motion.plan(self, request: Axes?, settings: Settings, timing: Timing) -> (Axes, F64, Share) {
-  claim 0.0 <= result.1 <= 1.0
+// The next tick's move, before the rig has checked it.
+data Plan {
+  velocity: Axes,
+  scale: F64,  // the share of the jolt that the legs have room for
+  turn_limit: TurnLimit,
+}
+
+fn Motion.plan(self, request: Axes?, settings: Settings, timing: Timing) -> Plan {
+  claim 0.0 <= result.scale <= 1.0
 
   // No setting has a say in how the deck settles.
-  claim if request is none { identical(result.0, @creeping_toward(Axes {})) }
+  claim if request is none { identical(result.velocity, @creeping_toward(Axes {})) }
 
   // A cue's jolt is weakened by one share for all six axes, and its tilt by another. Before that,
   // `lean` takes one share of roll, pitch and yaw, and none of the other three.
@@ -142,28 +147,36 @@ fn Motion.plan(self, request: Axes?, settings: Settings, timing: Timing) -> (Axe
       0.0 <= tilt_share <= 1.0
         and 0.0 <= turn_share <= 1.0
         and (settings.lean is not :off or turn_share == 1.0)
-        and identical(result.0, creeping + kick * result.1)
+        and identical(result.velocity, creeping + kick * result.scale)
     }
   }
 
   returning = @creeping_toward(Axes {})
-  requested = request else return (returning, 1.0, 1.0)
+  requested = request
+    else return Plan { velocity: returning, scale: 1.0, turn_limit: lean.no_limit }
 
-  // The tilt's room is measured as if the deck were already braking. Otherwise a tilt and a jolt
-  // could each claim what the other had booked, and push the deck out a little more at every tick.
+  // The deck creeps toward as much of the tilt as there's room for. That's measured as if it were
+  // already braking. Otherwise a tilt and a jolt could each claim what the other had booked, and
+  // push the deck out a little more at every tick.
   outlook = Outlook(@rig.pose)
   full_tilt = @washout.tilt(requested, settings)
   tilt = full_tilt * outlook.tilt_share(returning, full_tilt)
   creeping = @creeping_toward(tilt)
 
+  // The jolt is a kick on top of that, whose turn `lean` may hold back.
   jolt = @washout.jolt(requested, @rig.pose, settings, timing)
   full_kick = sensation.acceleration_for(@rig.pose, jolt) * tick_seconds
-  offset = @rig.pose - full_tilt
-  most = lean.ceiling(@turn_share, @washout.is_turn_shaking())
-  turn_share = lean.turn_share(settings.lean, offset, creeping, full_kick, most)
-  kick = full_kick.with_turn_scaled(turn_share)
-  share = outlook.jolt_share(creeping, tilt, kick)
-  (creeping + kick * share, share, turn_share)
+  turn_limit = @turn_limit.next(settings.lean, Turn {
+    kick: full_kick,
+    velocity: creeping,
+    offset: @rig.pose - full_tilt,
+    is_shaking: @washout.is_turn_shaking(),
+  })
+
+  // Softening then weakens what's left, until the legs have room for it.
+  kick = full_kick.with_turn_scaled(turn_limit.share)
+  scale = outlook.jolt_share(creeping, tilt, kick)
+  Plan { velocity: creeping + kick * scale, scale, turn_limit }
 }
 
 fn Motion.creeping_toward(self, goal: Axes) -> Axes {

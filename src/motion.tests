@@ -368,7 +368,7 @@ const travel = Axes { surge: 0.45, sway: 0.45, heave: 0.6, roll: 0.33, pitch: 0.
 // Fails if the rig had to cut the tick short, which the pilot would feel as a bump. It also fails
 // if over a fifth of softening's reserves has gone, since some rarer flight might then bump.
 fn Motion.step_without_bump(edit self, request: Axes?, settings: Settings = Settings {}) {
-  (before, planned) = (@rig.legs, @plan(request, settings, whole_tick).0)
+  (before, planned) = (@rig.legs, @plan(request, settings, whole_tick).velocity)
   _ = play(edit self, request, settings)
   expect @velocity == planned
   expect @rig.legs.all(length => 2_240_000 <= length <= 3_360_000)
