@@ -110,8 +110,8 @@ test "a buffet doesn't carry the deck away, whenever its stream stops" (seed: In
   expect flight.station.platform.state is :parked
 }
 
-test "a buffet doesn't carry the deck away, however its stream pauses or stutters" (seed: Int) {
-  set_time_limit(120s)
+// Returns the deck's poses through a buffet whose stream has gaps in it.
+fn fly_with_gaps(seed: Int) -> List<Axes> {
   var rng = random.new(seed), flight = Flight.random(edit rng)
   buffet = Buffet.random(edit rng)
   for _ in 0..3 {
@@ -124,7 +124,20 @@ test "a buffet doesn't carry the deck away, however its stream pauses or stutter
   flight.wait(rng.below(22))
   flight.send(:cue(buffet.at(F64(flight.poses.size) / 100.0)))
   flight.wait(300)
-  expect_near_center(flight.poses, times: 2.0)
+  flight.poses
+}
+
+test "a buffet doesn't carry the deck away, however its stream pauses or stutters" (seed: Int) {
+  set_time_limit(120s)
+  expect_near_center(fly_with_gaps(seed), times: 2.0)
+}
+
+test "the worst gap that a search has found moves the deck as far as README.md says" {
+  // This is the strongest roll at 5 Hz and 50 cues a second, whose last cue comes 160 ms late. The
+  // speeds that the two stops leave add up to just over the bound above, so `stet test --for` can
+  // fail that test with such a flight.
+  angles = fly_with_gaps(42_949_672_965).map(pose => pose.angular().max_abs_component())
+  expect (angles.max() else panic("no poses")).to_degrees().is_near(3.15, 0.01)
 }
 
 fn mean(poses: [Axes]) -> Axes {
